@@ -1,4 +1,5 @@
 // Keys and values, and the text that stands for them, as in `checking["ann"] = 70`.
+import bytes { Bytes }
 import scan { Scanner }
 import ./syntax
 
@@ -12,6 +13,10 @@ pub type Records = Map<Key, Value>
 
 // Gives a record a value, or removes it if that's `absent`.
 pub data Change { key: Key, value: Value }
+
+pub Value is Bytes
+pub Key is Bytes
+pub Change is Bytes
 
 pub Value is Shown {
   fn text(self) -> Text {

@@ -1,0 +1,147 @@
+// Keeps the records in a folder, which has two files:
+//
+//   log-N   every change since the log was last compacted, in order
+//   head    which log is in use, how much of it is committed, and the checksum of that part
+//
+// A save adds to the log, syncs it, and then replaces the head, which is the moment that it
+// commits. So whatever lies past the head's size is left from a crash, and whatever is wrong before
+// it is damage. Recovery never has to guess which of the two it has found.
+import bytes { Bytes }
+import crc
+import io
+import ./records { Change, Records }
+
+// A log is compacted once it has this many more changes than twice the number of records.
+const compaction_slack = 100
+
+data Head { generation: Size, size: Size, checksum: u32 }
+Head is Bytes { is_saved = true }
+
+// One save, as it's written in the log.
+data Entry { changes: List<Change> }
+Entry is Bytes { is_saved = true }
+
+pub type Problem = not_a_store(Text) | damaged(Text)
+
+pub Problem is Shown {
+  fn text(self) -> Text {
+    match self {
+      :not_a_store(folder) => "{folder} isn't a store"
+      :damaged(file) => "{file} is damaged or missing"
+    }
+  }
+}
+
+// An open store. It holds the folder's lock until it's dropped.
+pub type Storage {
+  pub readonly records: Frozen<Records>,
+  folder: io.Folder,
+  lock: io.Lock,
+  head: Head,
+  logged_changes: Int,
+}
+
+pub fn read(path: Path) -> Frozen<Records> {
+  folder = io.Folder.open_to_read(path)
+  lock = folder.lock(shared: true)
+  recover(folder, lock).records
+}
+
+pub fn open(path: Path) -> Storage {
+  folder = io.Folder.open_to_edit(path)
+  lock = folder.lock()
+  recover(folder, lock)
+}
+
+// Makes an empty store if the folder is missing or empty.
+pub fn open_or_create(path: Path) -> Storage {
+  folder = io.Folder.open_or_create(path)
+  lock = folder.lock()
+
+  // A crash while the first head was being saved may have left its hidden draft.
+  if folder.list_names().all(name => name.starts_with(".")) {
+    save_head(folder, Head { generation: 1, size: 0, checksum: 0 })
+  }
+
+  recover(folder, lock)
+}
+
+fn recover(take folder: io.Folder, take lock: io.Lock) -> Storage {
+  head = read_head(folder)
+  log = read_log(folder, head)
+  var current = Records(), logged_changes = 0, at = 0
+  while at < log.size {
+    entry = bytes.try_decode_at<Entry>(log, edit at) else fail damaged(folder, head.log_name())
+    for change in entry.changes { records.apply(edit current, change) }
+    logged_changes += entry.changes.size
+  }
+
+  Storage { records: Frozen.of(current), folder, lock, head, logged_changes }
+}
+
+// Saves all of the changes or none. It uses up the store, since after a failure only the files can
+// say which it was.
+pub fn Storage.save(take self, changes: [Change]) {
+  var current = (take @records).into_owned()
+  for change in changes { records.apply(edit current, change) }
+
+  head = if @logged_changes + changes.size > 2 * current.size + compaction_slack {
+    empty_log = Head { generation: @head.generation + 1, size: 0, checksum: 0 }
+    append(@folder, empty_log, Entry { changes: records.as_changes(current) })
+  } else {
+    append(@folder, @head, Entry { changes })
+  }
+
+  save_head(@folder, head)
+
+  // The changes are committed, so a failure here mustn't be reported as theirs. The next save
+  // removes whatever is left.
+  remove_other_logs(@folder, head) catch _ {}
+}
+
+// Writes an entry after the committed part of a log, and returns the head that would commit it.
+fn append(folder: io.Folder, head: Head, entry: Entry) -> Head {
+  encoded = bytes.encode(entry)
+  log = folder.open_to_write(head.log_name())
+  log.resize(head.size)
+  log.write_at(head.size, encoded)
+  log.sync()
+  Head { ..head, size: head.size + encoded.size, checksum: crc.crc32c(head.checksum, encoded) }
+}
+
+fn read_log(folder: io.Folder, head: Head) -> List<u8> {
+  if head.size == 0 { return [] }
+  var log = folder.read(head.log_name()) catch io.Error { reason: :missing, .. } { [] }
+  log.truncate(head.size)
+  if log.size < head.size or crc.crc32c(0, log) != head.checksum {
+    fail damaged(folder, head.log_name())
+  }
+
+  log
+}
+
+fn remove_other_logs(folder: io.Folder, head: Head) {
+  for name in folder.list_names() {
+    is_log = name.strip_prefix("log-") is some(number) and number.parse_digits(10) is not none
+    if is_log and name != head.log_name() { folder.remove(name) }
+  }
+}
+
+fn Head.log_name(self) -> Text { "log-{@generation}" }
+
+// The file begins with a checksum of the rest.
+fn save_head(folder: io.Folder, head: Head) {
+  encoded = bytes.encode(head)
+  folder.save("head", concat([crc.crc32c(0, encoded).le_bytes(), encoded]))
+}
+
+fn read_head(folder: io.Folder) -> Head {
+  saved = folder.read("head") catch io.Error { reason: :missing, .. } {
+    fail Problem.not_a_store(folder.name)
+  }
+
+  if saved.size < 4 or saved.le32(0) != crc.crc32c(0, saved[4..]) { fail damaged(folder, "head") }
+  bytes.try_decode<Head>(saved[4..]) else fail damaged(folder, "head")
+}
+
+fn damaged(folder: io.Folder, name: Str) -> Problem { :damaged(folder.name_of(name)) }
