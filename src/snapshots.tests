@@ -1,0 +1,54 @@
+// Few keys and values, so that transactions often collide.
+type Slot = Int where 0 <= it < 3
+type Content = Int where 0 <= it < 3
+data Attempt { age: Slot, writes: List<(Slot, Content?)> }
+
+fn key_of(slot: Int) -> Key { Key { table_name: "t", parts: [:number(slot)] } }
+
+fn value_of(content: Int) -> Value {
+  if content == 0 { :absent } else { :number(content) }
+}
+
+test "a store agrees with keeping a full copy after each commit" (attempts: List<Attempt>) {
+  var store = Store.new(Frozen.of(Map.of_pairs([(key_of(1), value_of(1))])))
+  var copies: List<List<Int>> = [[0, 1, 0]], written: List<List<Int>> = [[]]
+  for attempt in attempts {
+    snapshot = max(copies.size - 1 - attempt.age, 0)
+    var writes = Writes(), next = copies[copies.size - 1]
+    for (slot, content) in attempt.writes {
+      if writes.has(key_of(slot)) { continue }
+      writes[key_of(slot)] = if content is some(new) { :put(value_of(new)) } else { :touch }
+      if content is some(new) { next[slot] = new }
+    }
+
+    slots = attempt.writes.map(write => Int(write.0))
+    is_late = written[snapshot + 1..].any(others => others.any(slot => slots.has(slot)))
+    expect (store.commit(snapshot, writes) is not none) == is_late
+    if not is_late {
+      copies.push(next)
+      written.push(slots)
+    }
+  }
+
+  for time, contents in copies {
+    for slot, content in contents {
+      expect store.value_at(key_of(slot), time) == value_of(content)
+    }
+  }
+
+  var changes = List<Change>()
+  for slot, content in copies[copies.size - 1] {
+    if content == copies[0][slot] { continue }
+    changes.push(Change { key: key_of(slot), value: value_of(content) })
+  }
+
+  expect store.changes() == changes
+}
+
+test "touching a missing record leaves it missing, and still stops a later writer" {
+  var store = Store.new(Frozen.of(Records()))
+  expect store.commit(0, Map.of_pairs([(key_of(0), Write.touch)])) is none
+  expect store.commit(0, Map.of_pairs([(key_of(0), Write.put(:number(1)))])) == key_of(0)
+  expect store.value_at(key_of(0), store.now) == :absent
+  expect store.changes() == []
+}
