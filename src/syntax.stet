@@ -29,6 +29,10 @@ pub fn eat_keyword(edit input: Scanner, keyword: Str) -> Bool {
   input.eat_keyword(keyword, name_bytes)
 }
 
+pub fn expect_keyword(edit input: Scanner, keyword: Str) {
+  if not eat_keyword(edit input, keyword) { fail input.error("expected `{keyword}`") }
+}
+
 // `what` describes the name in an error.
 pub fn name(edit input: Scanner, what: Str) -> Text {
   start = token_start(edit input)
