@@ -1,0 +1,169 @@
+// Transaction templates, and the text that describes them:
+//
+//   template withdraw(customer, amount)
+//     read balance = checking[customer]
+//     require balance >= amount
+//     write checking[customer] = balance - amount
+//   end
+import scan { Scanner }
+import ./expressions { Expression, Scope, Term }
+import ./records { Key, Value }
+import ./syntax
+
+// A key that may have variables in it.
+pub data Pattern { table_name: Text, terms: List<Term> }
+
+// Each `read`, `touch` and `let` sets the next variable. There are no branches, so a run that
+// commits has taken every step, though a write with a condition may have done nothing.
+pub type Action =
+  | read(Pattern)
+  // A read that's also a dummy write.
+  | touch(Pattern)
+  | write(Pattern, value: Expression, condition: Expression?)
+  | let(Expression)
+  | require(Expression)
+  | show(List<Expression>)
+
+pub data Step { line: Int, action: Action }
+
+pub data Template {
+  name: Text,
+  parameter_count: Size,
+  variable_names: List<Text>,
+  steps: List<Step>,
+}
+
+pub fn Pattern.key(self, variables: [Value]) -> Key {
+  Key { table_name: @table_name, parts: @terms.map(term => term.value(variables)) }
+}
+
+// The pattern as it's written in this template.
+pub fn Template.describe(self, pattern: Pattern) -> Text {
+  terms = pattern.terms.map(term => match term {
+    :literal(value) => value.text()
+    :variable(number) => @variable_names[number]
+  })
+
+  "{pattern.table_name}[{terms.join(", ")}]"
+}
+
+// A template whose `end` hasn't been reached.
+type Draft { name: Text, line: Int, parameter_count: Size, scope: Scope, steps: List<Step> = [] }
+
+pub fn parse(text: Str) -> List<Template> {
+  var finished = List<Template>(), names = Set<Text>(), open: Draft? = none
+  syntax.each_line(text, (edit input, line) => {
+    edit draft = open else {
+      open = parse_heading(edit input, line, edit names)
+      return
+    }
+
+    if syntax.eat_keyword(edit input, "end") {
+      finished.push(draft.finish())
+      open = none
+    } else {
+      action = parse_action(edit input, edit draft.scope)
+      draft.steps.push(Step { line, action })
+    }
+  })
+
+  if open is some(draft) {
+    fail scan.ParseError {
+      message: "{draft.name} has no end",
+      offset: 0,
+      line: draft.line,
+      column: 1,
+    }
+  }
+
+  finished
+}
+
+fn Draft.finish(self) -> Template {
+  Template {
+    name: @name,
+    parameter_count: @parameter_count,
+    variable_names: @scope.keys(),
+    steps: @steps,
+  }
+}
+
+fn parse_heading(edit input: Scanner, line: Int, edit names: Set<Text>) -> Draft {
+  syntax.expect_keyword(edit input, "template")
+  start = syntax.token_start(edit input)
+  name = syntax.name(edit input, "the template's name")
+  if names.has(name) {
+    fail input.error_at(start, "there's already a template named {name}")
+  }
+
+  names.add(name)
+
+  var scope = Scope()
+  input.expect_token("(")
+  _ = syntax.items(edit input, ")", (edit list) => {
+    declare(edit scope, parse_new_name(edit list, scope))
+  })
+
+  Draft { name, line, parameter_count: scope.size, scope }
+}
+
+fn parse_action(edit input: Scanner, edit scope: Scope) -> Action {
+  start = syntax.token_start(edit input)
+  expected = "read, touch, write, let, require, show or end"
+  match syntax.name(edit input, expected) {
+    "read" => :read(parse_assignment(edit input, edit scope, parse_pattern))
+    "touch" => :touch(parse_assignment(edit input, edit scope, parse_pattern))
+    "let" => :let(parse_assignment(edit input, edit scope, expressions.parse))
+    "write" => parse_write(edit input, scope)
+    "require" => :require(expressions.parse(edit input, scope))
+    "show" => {
+      var shown: List<Expression> = [expressions.parse(edit input, scope)]
+      while input.eat_token(",") { shown.push(expressions.parse(edit input, scope)) }
+      :show(shown)
+    }
+    else => fail input.error_at(start, "expected {expected}")
+  }
+}
+
+// Reads `NAME = …`. The name isn't in scope until after its right side.
+fn parse_assignment<T: Owned>(
+  edit input: Scanner,
+  edit scope: Scope,
+  parse_right: fn(edit Scanner, Scope) -> T fails scan.ParseError,
+) -> T {
+  name = parse_new_name(edit input, scope)
+  input.expect_token("=")
+  right = parse_right(edit input, scope)
+  declare(edit scope, name)
+  right
+}
+
+fn parse_write(edit input: Scanner, scope: Scope) -> Action {
+  pattern = parse_pattern(edit input, scope)
+  input.expect_token("=")
+  value = expressions.parse(edit input, scope)
+  if not syntax.eat_keyword(edit input, "when") { return :write(pattern, value, none) }
+  :write(pattern, value, expressions.parse(edit input, scope))
+}
+
+fn parse_pattern(edit input: Scanner, scope: Scope) -> Pattern {
+  table_name = syntax.name(edit input, "a table's name")
+  input.expect_token("[")
+  terms = syntax.items(edit input, "]", (edit list) => expressions.parse_term(edit list, scope))
+  Pattern { table_name, terms }
+}
+
+// The analysis takes two keys with the same variables for the same record, so a variable can never
+// be given a second value.
+fn parse_new_name(edit input: Scanner, scope: Scope) -> Text {
+  start = syntax.token_start(edit input)
+  name = syntax.name(edit input, "a name")
+  if expressions.reserved_words.has(name) { fail input.error_at(start, "{name} can't be a name") }
+  if scope.has(name) { fail input.error_at(start, "{name} already has a value") }
+  name
+}
+
+fn declare(edit scope: Scope, name: Str) {
+  number = scope.size
+  scope[name] = number
+}
