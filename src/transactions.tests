@@ -1,0 +1,56 @@
+fn key_of(slot: Int) -> Key { Key { table_name: "t", parts: [:number(slot)] } }
+
+// t[1] is 10, and there are no other records.
+fn new_store() -> Store {
+  Store.new(Frozen.of(Map.of_pairs([(key_of(1), Value.number(10))])))
+}
+
+fn template_of(body: Str) -> Template {
+  templates.parse("template t(k)\n{body.replace("; ", "\n")}\nend")[0]
+}
+
+// Takes every step of the body, with k as 1.
+fn finished(body: Str) -> Transaction {
+  store = new_store()
+  template = template_of(body)
+  var transaction = Transaction.begin(store, [:number(1)])
+  while transaction.step(template, store) is not none {}
+  transaction
+}
+
+test "a transaction doesn't see a commit that comes between its steps" {
+  var store = new_store(), transaction = Transaction.begin(store, [:number(1)])
+  template = template_of("read a = t[k]; read b = t[k]")
+  expect transaction.step(template, store) == :read(key_of(1), :number(10))
+  expect store.commit(0, Map.of_pairs([(key_of(1), snapshots.Write.put(:number(11)))])) is none
+  expect transaction.step(template, store) == :read(key_of(1), :number(10))
+  expect transaction.step(template, store) is none
+}
+
+test "it sees its own writes, which don't count as reads of the snapshot" {
+  transaction =
+    finished("write t[k] = 5; write t[2] = none; read a = t[1]; read b = t[2]; show a, b")
+  expect transaction.shown == [[:number(5), :absent]]
+  expect transaction.reads.is_empty()
+}
+
+test "a touch reads as a read does, and never replaces a write" {
+  expect finished("touch a = t[k]; show a").shown == [[:number(10)]]
+  expect finished("touch a = t[k]").writes.get(key_of(1)) == :touch
+  expect finished("write t[k] = 5; touch a = t[k]").writes.get(key_of(1)) == :put(:number(5))
+  expect finished("touch a = t[k]; write t[k] = 5").writes.get(key_of(1)) == :put(:number(5))
+}
+
+test "a key can come from a record or a calculation" {
+  expect finished("read a = t[k]; let b = a + 1; write t[b] = 0").writes.keys() == [key_of(11)]
+}
+
+test "a write whose condition is false does nothing, and can't fail" {
+  expect finished("read a = t[2]; write t[a] = a + 1 when a != none").writes.is_empty()
+}
+
+test "a requirement or a fault stops it" {
+  expect finished("require k == 1; require k == 2") fails Stop.unmet_requirement(3)
+  expect finished("read a = t[2]; read b = t[a]") fails Stop.fault(3, "t[none] has none in its key")
+  expect finished("require k") fails Stop.fault(2, "expected true or false, but got 1")
+}
