@@ -37,6 +37,26 @@ pub fn Pattern.key(self, variables: [Value]) -> Key {
   Key { table_name: @table_name, parts: @terms.map(term => term.value(variables)) }
 }
 
+pub fn Action.reads(self) -> read Pattern? {
+  match self {
+    :read(pattern) | :touch(pattern) => pattern
+    :write(_, _, _) | :let(_) | :require(_) | :show(_) => none
+  }
+}
+
+// The record whose value it may change.
+pub fn Action.may_write(self) -> read Pattern? {
+  if self is :write(pattern, _, _) { pattern } else { none }
+}
+
+// The record that it writes or touches in every run that commits.
+pub fn Action.surely_writes(self) -> read Pattern? {
+  match self {
+    :touch(pattern) | :write(pattern, _, none) => pattern
+    :write(_, _, some(_)) | :read(_) | :let(_) | :require(_) | :show(_) => none
+  }
+}
+
 // The pattern as it's written in this template.
 pub fn Template.describe(self, pattern: Pattern) -> Text {
   terms = pattern.terms.map(term => match term {

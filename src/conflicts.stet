@@ -1,0 +1,103 @@
+// The graph of possible conflicts between templates, after Fekete and others, "Making Snapshot
+// Isolation Serializable" (2005). A link from a template to itself is between two runs of it.
+import ./expressions { Term }
+import ./templates { Pattern, Template }
+
+// A step of a template, by their positions.
+pub data Place { template: Size, step: Size }
+
+// What the start of a link and its end do to one record.
+pub table Kind | label: Str {
+  // The start reads what the end overwrites, and both can commit even if they overlap.
+  exposed      | "read-write, exposed"
+  // The same, but they're sure to write a common record, so only one can commit if they overlap.
+  covered      | "read-write, covered"
+  feeds        | "write-read"
+  collides     | "write-write"
+}
+
+pub data Link { kind: Kind, from: Place, to: Place }
+
+// Whether some run of each could give these patterns the same key.
+pub fn may_match(a: Pattern, b: Pattern) -> Bool {
+  if a.table_name != b.table_name or a.terms.size != b.terms.size { return false }
+  for at, term in a.terms {
+    if term is :literal(_) and b.terms[at] is :literal(_) and term != b.terms[at] { return false }
+  }
+
+  true
+}
+
+// Whether a term of one run must equal a term of another, given that the first's `read` and the
+// second's `written` have the same key.
+fn must_equal(ours: Term, theirs: Term, read: Pattern, written: Pattern) -> Bool {
+  if ours is :literal(_) and ours == theirs { return true }
+  for at, term in read.terms {
+    if term == ours and written.terms.get(at) == theirs { return true }
+  }
+
+  false
+}
+
+// The same, for whole patterns.
+fn must_match(ours: Pattern, theirs: Pattern, read: Pattern, written: Pattern) -> Bool {
+  if ours.table_name != theirs.table_name or ours.terms.size != theirs.terms.size { return false }
+  for at, term in ours.terms {
+    if not must_equal(term, theirs.terms[at], read, written) { return false }
+  }
+
+  true
+}
+
+// Whether two runs that commit have to write a common record, if one reads the record that the
+// other writes. That write counts even if it has a condition, since it's the cause of the conflict.
+fn is_covered(reader: Template, read: Pattern, writer: Template, written: Pattern) -> Bool {
+  reader.steps.any(our_step => {
+    ours = our_step.action.surely_writes() else return false
+    must_match(ours, written, read, written) or writer.steps.any(their_step => {
+      their_step.action.surely_writes() is some(theirs) and must_match(ours, theirs, read, written)
+    })
+  })
+}
+
+// Whether these steps have an exposed link between them.
+pub fn is_exposed(reader: Template, read_at: Size, writer: Template, write_at: Size) -> Bool {
+  :read(read) = reader.steps[read_at].action else return false
+  written = writer.steps[write_at].action.may_write() else return false
+  may_match(read, written) and not is_covered(reader, read, writer, written)
+}
+
+// A touch only counts as a read here. It changes no value, so nobody depends on its write.
+pub fn kind_of_link(templates: [Template], from: Place, to: Place) -> Kind? {
+  start = templates[from.template].steps[from.step].action
+  end = templates[to.template].steps[to.step].action
+  if is_exposed(templates[from.template], from.step, templates[to.template], to.step) {
+    :exposed
+  } else if may_share(start.reads(), end.may_write()) {
+    :covered
+  } else if may_share(start.may_write(), end.reads()) {
+    :feeds
+  } else if may_share(start.may_write(), end.may_write()) {
+    :collides
+  } else {
+    none
+  }
+}
+
+fn may_share(first: read Pattern?, second: read Pattern?) -> Bool {
+  first is some(a) and second is some(b) and may_match(a, b)
+}
+
+// Every link from one template to another.
+pub fn links(templates: [Template], start: Size, end: Size) -> List<Link> {
+  var found = List<Link>()
+  for from_step in 0..templates[start].steps.size {
+    for to_step in 0..templates[end].steps.size {
+      from = Place { template: start, step: from_step }
+      to = Place { template: end, step: to_step }
+      if kind_of_link(templates, from, to) is some(kind) { found.push(Link { kind, from, to }) }
+    }
+  }
+
+  found
+}

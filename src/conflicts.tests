@@ -1,0 +1,57 @@
+import ./helpers { templates_of }
+
+// The kind of link from the first step of one body to the first step of the other.
+fn first_link(start: Str, end: Str) -> Kind? {
+  kind_of_link(
+    templates_of([start, end]),
+    Place { template: 0, step: 0 },
+    Place { template: 1, step: 0 },
+  )
+}
+
+test "steps conflict if one writes a record that the other may use" {
+  expect first_link("read v = x[a]", "write x[b] = 1") == :exposed
+  expect first_link("write x[b] = 1", "read v = x[1]") == :feeds
+  expect first_link("write x[1] = 1", "write x[1] = 1") == :collides
+  expect first_link("read v = x[a]", "read v = x[a]") is none
+  expect first_link("read v = x[a]", "touch v = x[a]") is none
+}
+
+test "other tables, other lengths of key and other constants are other records" {
+  expect first_link("read v = x[a]", "write y[a] = 1") is none
+  expect first_link("read v = x[a]", "write x[a, b] = 1") is none
+  expect first_link("read v = x[a, 1]", "write x[a, 2] = 1") is none
+  expect first_link("read v = x[1]", `write x["1"] = 1`) is none
+}
+
+test "a read is covered by a sure write or touch of the same record" {
+  expect first_link("read v = x[a]; write x[a] = 1", "write x[b] = 1") == :covered
+  expect first_link("read v = x[a]; write x[a] = 1", "write x[b] = 1 when b") == :covered
+  expect first_link("touch v = x[a]", "write x[b] = 1") == :covered
+}
+
+test "a write that may not happen, or may go elsewhere, covers nothing" {
+  expect first_link("read v = x[a]; write x[a] = 1 when v", "write x[b] = 1") == :exposed
+  expect first_link("read v = x[a]; write x[b] = 1", "write x[b] = 1") == :exposed
+  expect first_link("read v = x[a, b]; write x[b, a] = 1", "write x[a, b] = 1") == :exposed
+}
+
+test "a read is covered by another record that both are sure to write" {
+  expect first_link("read v = x[a]; write y[a] = 1", "write x[b] = 1; write y[b] = 1") == :covered
+  expect first_link("read v = x[a]; write y[7] = 1", "write x[b] = 1; touch w = y[7]") == :covered
+  expect first_link("read v = x[a, b]; write y[b] = 1", "write x[b, a] = 1; write y[a] = 1")
+    == :covered
+  expect first_link("read v = x[a]; write y[a] = 1", "write x[b] = 1; write y[b] = 1 when a")
+    == :exposed
+}
+
+test "a variable of one run has nothing to do with its namesake in another" {
+  expect first_link("read v = x[a]; write y[b] = 1", "write x[a] = 1; write y[b] = 1") == :exposed
+}
+
+test "all the links between two templates are listed" {
+  both = templates_of(["read v = x[a]; write y[a] = v", "read v = y[a]; write x[a] = v"])
+  expect links(both, 0, 1).map(link => (link.from.step, link.kind, link.to.step))
+    == [(0, Kind.exposed, 1), (1, Kind.feeds, 0)]
+  expect links(both, 0, 0).map(link => link.kind) == [Kind.collides]
+}
