@@ -3,17 +3,24 @@ import cli
 import io
 import scan
 import system
+import ./cycles
+import ./findings
 import ./records
 import ./storage
+import ./templates
 
 // Makes scripts that were written to run alone safe to run together.
 data Options { command: Command }
 
 type Command =
+  | check(templates: cli.File)  // show the possible conflicts and the dangerous cycles
   | load(store: cli.File, records: cli.File)  // put records in a store, making it if need be
-  | dump(store: cli.File)                     // print a store's records
+  | dump(store: cli.File)  // print a store's records
 
 Options is cli.Cli { command as "COMMAND" }
+
+// What to print. Nothing is reported until the command has finished, and has saved its work.
+data Report { text: Text, exit_code: u8 = 0 }
 
 // A mistake in one of the user's files, with the file's name and the position.
 type Mistake { message: Text }
@@ -23,6 +30,13 @@ fn parse_file<T: Owned>(file: cli.File, parse: fn(Str) -> T fails scan.ParseErro
   parse(text) catch e {
     fail Mistake { message: "{file.path()}:{e.line}:{e.column}: {e.message}" }
   }
+}
+
+fn check(file: cli.File) -> Report {
+  written = parse_file(file, templates.parse)
+  found = cycles.find(written)
+  sections = [findings.conflict_graph(written), findings.dangerous_cycles(written, found)]
+  Report { text: sections.join("\n"), exit_code: if found.is_empty() { 0 } else { 1 } }
 }
 
 fn load(store: cli.File, file: cli.File) -> Text {
@@ -37,11 +51,11 @@ fn dump(store: cli.File) -> Text {
   changes.map(change => "{change}\n").join("")
 }
 
-// Returns what to print, so that nothing is reported until it has been saved.
-fn carry_out(command: Command) -> Text {
+fn carry_out(command: Command) -> Report {
   match command {
-    :load(store, file) => load(store, file)
-    :dump(store) => dump(store)
+    :check(file) => check(file)
+    :load(store, file) => Report { text: load(store, file) }
+    :dump(store) => Report { text: dump(store) }
   }
 }
 
@@ -51,7 +65,7 @@ fn report_error(exit_code: u8, message: Str) -> u8 {
 
 fn main() -> u8 {
   options = cli.read<Options>("unskew") catch e { return cli.report(e) }
-  output = carry_out(options.command) catch failure {
+  report = carry_out(options.command) catch failure {
     return match failure {
       Mistake(mistake) => report_error(2, mistake.message)
       storage.Problem(problem) => report_error(3, problem.text())
@@ -59,9 +73,9 @@ fn main() -> u8 {
     }
   }
 
-  io.with_stdout(print => print(output)) catch e {
+  io.with_stdout(print => print(report.text)) catch e {
     return report_error(4, "the command was carried out, but its output was lost: {e.unquoted()}")
   }
 
-  0
+  report.exit_code
 }

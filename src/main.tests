@@ -20,6 +20,49 @@ fn failure(exit_code: Int, message: Str) -> CommandResult {
   CommandResult { exit_code, stderr: "unskew: {message}\n" }
 }
 
+const swaps = """
+  template left(k)
+    read v = x[k]
+    write y[k] = v
+  end
+  template right(k)
+    read v = y[k]  # as it was
+    write x[k] = v
+  end
+
+  """
+
+test "check shows the graph and each dangerous cycle, and exits with 1" with scenarios {
+  with_store(() => {
+    write_file("swaps", swaps)
+    stdout = """
+      Possible conflicts:
+        left   -> left   write-write          y
+        left   -> right  read-write, exposed  x
+        left   -> right  write-read           y
+        right  -> left   read-write, exposed  y
+        right  -> left   write-read           x
+        right  -> right  write-write          x
+
+      Dangerous cycles:
+        C1: left -> right -> left
+          left reads x[k] (line 2), which right overwrites (line 7)
+          right reads y[k] (line 6), which left overwrites (line 3)
+
+      """
+    expect run_command("check swaps") == CommandResult { exit_code: 1, stdout }
+  })
+}
+
+test "check exits with 0 if the templates are safe, and with 2 for a mistake" with scenarios {
+  with_store(() => {
+    write_file("safe", "template look(k)\nread v = x[k]\nend\n")
+    expect run_command("check safe")
+      == CommandResult { stdout: "No two runs can conflict.\n\nNo dangerous cycles.\n" }
+    expect run_command("check accounts") == failure(2, "accounts:1:1: expected `template`")
+  })
+}
+
 test "load adds, replaces and removes records" with scenarios {
   with_store(() => {
     expect run_command("dump db") == CommandResult { stdout: accounts }

@@ -1,0 +1,71 @@
+// Puts the analysis of a set of templates into words.
+import unicode
+import ./conflicts { Kind, Link, Place }
+import ./cycles { Cycle }
+import ./templates { Pattern, Template }
+
+// A row for each kind of link between each two templates, with the tables that cause it.
+pub fn conflict_graph(templates: [Template]) -> Text {
+  var rows = List<List<Text>>()
+  for start, from in templates {
+    for end, to in templates {
+      links = conflicts.links(templates, start, end)
+      for kind in Kind.all {
+        tables = Set.of(links
+          .filter(link => link.kind == kind)
+          .map(link => { pattern_at(templates, link.from).table_name }))
+
+        if tables.is_empty() { continue }
+        rows.push(["  {from.name}", "-> {to.name}", kind.label, tables.keys().join(", ")])
+      }
+    }
+  }
+
+  if rows.is_empty() { return "No two runs can conflict.\n" }
+  "Possible conflicts:\n" + unicode.format_table(rows, [])
+}
+
+pub fn dangerous_cycles(templates: [Template], found: [Cycle]) -> Text {
+  if found.is_empty() { return "No dangerous cycles.\n" }
+  var text = "Dangerous cycles:\n"
+  for index, cycle in found {
+    text.add("  {cycle_name(index)}: {route(templates, cycle)}\n")
+    for link in cycle.links() { text.add("    {explain(templates, link)}\n") }
+  }
+
+  text
+}
+
+fn cycle_name(index: Int) -> Text { "C{index + 1}" }
+
+fn route(templates: [Template], cycle: Cycle) -> Text {
+  stops = cycle.links().map(link => " -> {templates[link.to.template].name}")
+  templates[cycle.first.from.template].name + stops.join("")
+}
+
+fn explain(templates: [Template], link: Link) -> Text {
+  (first_verb, second_verb) = match link.kind {
+    :exposed | :covered => ("reads", "overwrites")
+    :feeds => ("writes", "reads")
+    :collides => ("writes", "overwrites")
+  }
+
+  second = templates[link.to.template].name
+  who = if link.from.template == link.to.template { "another {second}" } else { second }
+  "{templates[link.from.template].name} {first_verb} {record_at(templates, link.from)}, "
+    + "which {who} {second_verb} (line {line_at(templates, link.to)})"
+}
+
+fn record_at(templates: [Template], place: Place) -> Text {
+  record = templates[place.template].describe(pattern_at(templates, place))
+  "{record} (line {line_at(templates, place)})"
+}
+
+fn line_at(templates: [Template], place: Place) -> Int {
+  templates[place.template].steps[place.step].line
+}
+
+fn pattern_at(templates: [Template], place: Place) -> Pattern {
+  action = templates[place.template].steps[place.step].action
+  action.reads() else action.may_write() else panic("a link only joins reads and writes")
+}
