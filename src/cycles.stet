@@ -25,6 +25,22 @@ pub fn Exposure.of(templates: [Template]) -> Exposure {
   exposure
 }
 
+// Adds the links to and from a template that has changed.
+pub fn Exposure.add_links_of(edit self, templates: [Template], changed: Size) {
+  for other in 0..templates.size {
+    @add_between(templates, changed, other)
+    @add_between(templates, other, changed)
+  }
+}
+
+pub fn Exposure.has_two_in_a_row(self) -> Bool {
+  for position, link in @incoming {
+    if link is not none and @outgoing[position] is not none { return true }
+  }
+
+  false
+}
+
 fn Exposure.add_between(edit self, templates: [Template], reader: Size, writer: Size) {
   if @outgoing[reader] is not none and @incoming[writer] is not none { return }
   link = exposed_between(templates, reader, writer) else return

@@ -2,6 +2,7 @@
 import unicode
 import ./conflicts { Kind, Link, Place }
 import ./cycles { Cycle }
+import ./repairs { Repair }
 import ./templates { Pattern, Template }
 
 // A row for each kind of link between each two templates, with the tables that cause it.
@@ -34,6 +35,33 @@ pub fn dangerous_cycles(templates: [Template], found: [Cycle]) -> Text {
   }
 
   text
+}
+
+pub fn added_writes(repair: Repair) -> Text {
+  if repair.touches.is_empty() { return "Nothing needs repair.\n" }
+  var text = "Repairs:\n"
+  for touch in repair.touches {
+    name = repair.templates[touch.read.template].name
+    record = record_at(repair.templates, touch.read)
+    text.add("  {name} touches {record}, to break {cycle_name(touch.cycle)}\n")
+  }
+
+  text
+}
+
+// The text that the templates were read from, with each chosen `read` turned into a `touch` below a
+// comment that names its cycle. Every other byte is kept.
+pub fn repaired_source(source: Str, repair: Repair) -> Text {
+  var lines = source.split('\n').map(line => "{line}")
+  for touch in repair.touches {
+    edit line = lines[line_at(repair.templates, touch.read) - 1]
+    (indent, some(rest)) = line.cut_text("read") else panic("a read begins with its keyword")
+    cycle = "{cycle_name(touch.cycle)}: {route(repair.templates, repair.cycles[touch.cycle])}"
+    line_end = if rest.ends_with("\r") { "\r\n" } else { "\n" }
+    line = "{indent}# Was a read. This breaks the cycle {cycle}{line_end}{indent}touch{rest}"
+  }
+
+  lines.join("\n")
 }
 
 fn cycle_name(index: Int) -> Text { "C{index + 1}" }

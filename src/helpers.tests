@@ -14,3 +14,50 @@ pub fn source_of(bodies: [Str]) -> Text {
 }
 
 pub fn templates_of(bodies: [Str]) -> List<Template> { templates.parse(source_of(bodies)) }
+
+// Generated templates use two tables and a few keys, so that they often conflict. `latest` is the
+// value of the most recent read, so some keys depend on the data.
+pub type TableName = x | y
+
+pub table KeyText | text: Str {
+  a               | "a"
+  b               | "b"
+  one             | "1"
+  latest          | "latest"
+  pair            | "a, b"
+  fixed_pair      | "b, 1"
+}
+
+pub type Verb = read | also_read | touch | write | write_if_even | remove_if_even | require_odd
+pub data StepSketch { verb: Verb, table_name: TableName, key: KeyText }
+pub type Sketch = List<StepSketch> where it.size <= 5
+pub type Sketches = List<Sketch> where it.size <= 4
+
+// Each template shows all that it reads, and what it writes depends on that, so a stale read is
+// almost always noticed.
+pub fn sketched_source(sketches: [Sketch]) -> Text {
+  bodies = sketches.map(sketch => {
+    var steps: List<Text> = ["let sum0 = a + 2 * b"], reads = 0
+    for step in sketch {
+      latest = if reads == 0 { "b" } else { "key{reads}" }
+      record = "{step.table_name.name}[{step.key.text.replace("latest", latest)}]"
+      sum = "sum{reads}"
+      match step.verb {
+        :read | :also_read | :touch => {
+          reads += 1
+          steps.push("{if step.verb is :touch { "touch" } else { "read" }} v{reads} = {record}")
+          steps.push("let sum{reads} = ({sum} * 31 + v{reads} ?? 5) % 1009")
+          steps.push("let key{reads} = v{reads} ?? 0 % 2; show v{reads}")
+        }
+        :write => steps.push("write {record} = {sum} + 1")
+        :write_if_even => steps.push("write {record} = {sum} + 2 when {sum} % 2 == 0")
+        :remove_if_even => steps.push("write {record} = none when {sum} % 2 == 0")
+        :require_odd => steps.push("require {sum} % 2 == 1")
+      }
+    }
+
+    steps.join("; ")
+  })
+
+  source_of(bodies.map(body => body[..]))
+}

@@ -3,9 +3,9 @@ import cli
 import io
 import scan
 import system
-import ./cycles
 import ./findings
 import ./records
+import ./repairs
 import ./storage
 import ./templates
 
@@ -13,7 +13,8 @@ import ./templates
 data Options { command: Command }
 
 type Command =
-  | check(templates: cli.File)  // show the possible conflicts and the dangerous cycles
+  | check(templates: cli.File)  // show the conflicts, the dangerous cycles and the repairs
+  | repair(templates: cli.File)  // print the templates with their repairs
   | load(store: cli.File, records: cli.File)  // put records in a store, making it if need be
   | dump(store: cli.File)  // print a store's records
 
@@ -34,9 +35,20 @@ fn parse_file<T: Owned>(file: cli.File, parse: fn(Str) -> T fails scan.ParseErro
 
 fn check(file: cli.File) -> Report {
   written = parse_file(file, templates.parse)
-  found = cycles.find(written)
-  sections = [findings.conflict_graph(written), findings.dangerous_cycles(written, found)]
-  Report { text: sections.join("\n"), exit_code: if found.is_empty() { 0 } else { 1 } }
+  plan = repairs.repair(written)
+  sections = [
+    findings.conflict_graph(written),
+    findings.dangerous_cycles(written, plan.cycles),
+    findings.added_writes(plan),
+  ]
+
+  Report { text: sections.join("\n"), exit_code: if plan.cycles.is_empty() { 0 } else { 1 } }
+}
+
+fn repair(file: cli.File) -> Text {
+  parse_file(file, source => {
+    findings.repaired_source(source, repairs.repair(templates.parse(source)))
+  })
 }
 
 fn load(store: cli.File, file: cli.File) -> Text {
@@ -54,6 +66,7 @@ fn dump(store: cli.File) -> Text {
 fn carry_out(command: Command) -> Report {
   match command {
     :check(file) => check(file)
+    :repair(file) => Report { text: repair(file) }
     :load(store, file) => Report { text: load(store, file) }
     :dump(store) => Report { text: dump(store) }
   }

@@ -49,6 +49,9 @@ test "check shows the graph and each dangerous cycle, and exits with 1" with sce
           left reads x[k] (line 2), which right overwrites (line 7)
           right reads y[k] (line 6), which left overwrites (line 3)
 
+      Repairs:
+        right touches y[k] (line 6), to break C1
+
       """
     expect run_command("check swaps") == CommandResult { exit_code: 1, stdout }
   })
@@ -57,9 +60,28 @@ test "check shows the graph and each dangerous cycle, and exits with 1" with sce
 test "check exits with 0 if the templates are safe, and with 2 for a mistake" with scenarios {
   with_store(() => {
     write_file("safe", "template look(k)\nread v = x[k]\nend\n")
-    expect run_command("check safe")
-      == CommandResult { stdout: "No two runs can conflict.\n\nNo dangerous cycles.\n" }
+    expect run_command("check safe") == CommandResult {
+      stdout: "No two runs can conflict.\n\nNo dangerous cycles.\n\nNothing needs repair.\n",
+    }
+
     expect run_command("check accounts") == failure(2, "accounts:1:1: expected `template`")
+  })
+}
+
+test "repair changes only the chosen reads, and nothing the second time" with scenarios {
+  with_store(() => {
+    repaired = swaps.replace(
+      "  read v = y[k]",
+      "  # Was a read. This breaks the cycle C1: left -> right -> left\n  touch v = y[k]",
+    )
+
+    line_end = each("\n", "\r\n")
+    stdout = repaired.replace("\n", line_end)
+    write_file("swaps", swaps.replace("\n", line_end))
+    expect run_command("repair swaps") == CommandResult { stdout }
+    write_file("repaired", stdout)
+    expect run_command("repair repaired") == CommandResult { stdout }
+    expect run_command("check repaired").exit_code == 0
   })
 }
 
