@@ -1,3 +1,4 @@
+import ./records { Records }
 import ./templates { Template }
 
 pub const bank: Str = embed "../examples/bank.templates"
@@ -60,4 +61,13 @@ pub fn sketched_source(sketches: [Sketch]) -> Text {
   })
 
   source_of(bodies.map(body => body[..]))
+}
+
+pub fn records_of(text: Str) -> Frozen<Records> {
+  var found = Records()
+  for change in records.parse_changes(text.replace("; ", "\n")) {
+    records.apply(edit found, change)
+  }
+
+  Frozen.of(found)
 }
