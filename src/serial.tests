@@ -1,0 +1,53 @@
+import ./helpers { records_of, templates_of }
+import ./schedules
+
+const bodies = [
+  "read v = x[a]; write x[b] = v",
+  "read v = x[a]; read w = x[b]; show v, w",
+  "write x[a] = b",
+]
+
+const start = "x[1] = 10; x[2] = 20; x[3] = 30"
+
+fn schedule_of(text: Str) -> Schedule {
+  schedules.parse(text.replace("; ", "\n"), templates_of(bodies))
+}
+
+fn verdict_on(text: Str) -> Text {
+  (base, set, schedule) = (records_of(start), templates_of(bodies), schedule_of(text))
+  outcome = sessions.play(base, set, schedule)
+  labels = outcome.commits.map(commit => schedule.calls[commit.call].label)
+  match judge(base, set, schedule, outcome) {
+    :order(order) => order.map(position => labels[position]).join(" ")
+    :cycle(cycle) => cycle.map(it => "{labels[it.earlier]} {it.reason.name} {it.key}").join("; ")
+  }
+}
+
+fn is_replayed(text: Str, order: [Size]) -> Bool {
+  (base, set, schedule) = (records_of(start), templates_of(bodies), schedule_of(text))
+  replays(base, set, schedule, sessions.play(base, set, schedule), order)
+}
+
+test "the order is that of the commits, unless a read was overwritten" {
+  expect verdict_on("") == ""
+  expect verdict_on("p run t2(1, 5); q run t2(2, 5); r run t1(1, 2)") == "p q r"
+  expect verdict_on("p begin t0(1, 2); q run t2(1, 5); p commit") == "p q"
+}
+
+test "write skew is a cycle" {
+  expect verdict_on("p begin t0(1, 2); q run t0(2, 1); p commit")
+    == "q missed_write x[2]; p missed_write x[1]"
+}
+
+test "a reader can turn two harmless writers into a cycle" {
+  expect verdict_on("p begin t0(1, 2); q run t2(1, 5); r run t1(1, 2); p commit")
+    == "q saw_write x[1]; r missed_write x[2]; p missed_write x[1]"
+}
+
+test "the replay rejects other records, other output, and a call that's left out or repeated" {
+  expect is_replayed("p run t2(1, 5); q run t2(1, 6)", [0, 1])
+  expect not is_replayed("p run t2(1, 5); q run t2(1, 6)", [1, 0])
+  expect not is_replayed("p run t2(1, 5); q run t1(1, 2)", [1, 0])
+  expect not is_replayed("p run t2(1, 5); q run t2(1, 6)", [1])
+  expect not is_replayed("p run t2(1, 5); q run t2(1, 6)", [1, 1])
+}
