@@ -1,0 +1,145 @@
+// The main promise, from end to end: however the repaired templates overlap, what commits matches
+// some one-at-a-time order of the templates as they were written. The model tries every order, on
+// a plain Map with no snapshots, and knows nothing of links or cycles.
+import random
+import ./helpers { KeyText, Sketch, Sketches, StepSketch, TableName, Verb, records_of }
+import ./records { Key, Records, Value }
+import ./repairs
+import ./schedules { Call, Event, Schedule }
+import ./serial
+import ./sessions { Commit }
+import ./templates { Pattern, Template }
+
+fn key_of(pattern: Pattern, variables: [Value]) -> Key {
+  parts = pattern.terms.map(term => match term {
+    :literal(value) => value
+    :variable(number) => variables[number]
+  })
+
+  Key { table_name: pattern.table_name, parts }
+}
+
+// Returns what the call shows, or none if a requirement stops it.
+fn run_alone(edit state: Records, template: Template, call: Call) -> List<List<Value>>? {
+  var variables = copy call.arguments, shown = List<List<Value>>()
+  for step in template.steps {
+    match step.action {
+      :read(pattern) | :touch(pattern) => {
+        variables.push(state.get(key_of(pattern, variables)) else :absent)
+      }
+      :write(pattern, expression, condition) => {
+        if condition is some(test) and not test.is_true(variables) { continue }
+        (key, value) = (key_of(pattern, variables), expression.evaluate(variables))
+        if value is :absent { _ = state.swap_remove(key) } else { state[key] = value }
+      }
+      :let(expression) => variables.push(expression.evaluate(variables))
+      :require(condition) => if not condition.is_true(variables) { return none }
+      :show(expressions) => shown.push(expressions.map(each => each.evaluate(variables)))
+    }
+  }
+
+  shown
+}
+
+fn some_order_reaches(
+  goal: Records,
+  state: Records,
+  left: [Commit],
+  written: [Template],
+  calls: [Call],
+) -> Bool {
+  if left.is_empty() { return state == goal }
+  for at, commit in left {
+    call = calls[commit.call]
+    var next = copy state
+    if run_alone(edit next, written[call.template], call) != commit.transaction.shown { continue }
+    if some_order_reaches(goal, next, left[..at] + left[at + 1..], written, calls) { return true }
+  }
+
+  false
+}
+
+// Five calls, whose begins, steps and commits are shuffled together.
+fn random_schedule(edit rng: random.Rng, template_count: Size) -> Schedule {
+  var schedule = Schedule {}, turns = List<Size>()
+  for call in 0..5 {
+    arguments = List.filled_by(2, _ => Value.number(rng.below(2)))
+    schedule.calls.push(Call { label: "s{call}", template: rng.below(template_count), arguments })
+    turns.grow_by(2 + rng.below(2), call)
+  }
+
+  rng.shuffle(edit turns)
+  for at, call in turns {
+    is_first = not turns[..at].has(call)
+    is_last = not turns[at + 1..].has(call)
+    schedule.events.push(Event {
+      call,
+      move: if is_first { :begin } else if is_last { :commit } else { :step },
+    })
+  }
+
+  schedule
+}
+
+// Also checks that the program's own verdict doesn't miss an anomaly.
+fn is_serializable(
+  written: [Template],
+  played: [Template],
+  schedule: Schedule,
+  retries: Bool,
+) -> Bool {
+  base = records_of("x[0] = 3; x[1] = 4; y[1] = 8; y[0, 1] = 9")
+  outcome = sessions.play(base, played, schedule, retries)
+  var goal = copy base.value
+  for change in outcome.changes { records.apply(edit goal, change) }
+
+  has_order = some_order_reaches(goal, base, outcome.commits, written, schedule.calls)
+  if serial.judge(base, written, schedule, outcome) is :order(_) {
+    expect has_order
+  } else {
+    expect played == written and not repairs.repair(written).cycles.is_empty()
+  }
+
+  has_order
+}
+
+// Returns how many of the schedules go wrong without the repairs.
+fn try_schedules(sketches: [Sketch], edit rng: random.Rng, tries: Int) -> Int {
+  written = templates.parse(helpers.sketched_source(sketches))
+  repaired = repairs.repair(written).templates
+  var anomalies = 0
+  for _ in 0..tries {
+    schedule = random_schedule(edit rng, written.size)
+    retries = rng.below(2) == 0
+    expect is_serializable(written, repaired, schedule, retries)
+    if not is_serializable(written, written, schedule, retries) { anomalies += 1 }
+  }
+
+  anomalies
+}
+
+test "repaired templates always match a one-at-a-time order" (sketches: Sketches, seed: u64) {
+  var rng = random.new(seed)
+  if sketches.size > 0 { _ = try_schedules(sketches, edit rng, 5) }
+}
+
+fn random_sketch(edit rng: random.Rng) -> Sketch {
+  steps = List.filled_by(1 + rng.below(5), _ => StepSketch {
+    verb: Verb.all[rng.below(Verb.all.size)],
+    table_name: TableName.all[rng.below(TableName.all.size)],
+    key: KeyText.all[rng.below(KeyText.all.size)],
+  })
+
+  steps
+}
+
+test "that holds on schedules that often go wrong without the repairs" {
+  set_time_limit(120s)
+  var rng = random.new(1), anomalies = 0
+  for _ in 0..5000 {
+    sketches = List.filled_by(1 + rng.below(3), _ => random_sketch(edit rng))
+    anomalies += try_schedules(sketches, edit rng, 15)
+  }
+
+  expect anomalies >= 200
+}
