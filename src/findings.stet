@@ -2,7 +2,7 @@
 import unicode
 import ./conflicts { Kind, Link, Place }
 import ./cycles { Cycle }
-import ./repairs { Repair }
+import ./repairs { Repair, Touch }
 import ./templates { Pattern, Template }
 
 // A row for each kind of link between each two templates, with the tables that cause it.
@@ -43,7 +43,7 @@ pub fn added_writes(repair: Repair) -> Text {
   for touch in repair.touches {
     name = repair.templates[touch.read.template].name
     record = record_at(repair.templates, touch.read)
-    text.add("  {name} touches {record}, to break {cycle_name(touch.cycle)}\n")
+    text.add("  {name} touches {record}, to break {reason_for(repair, touch)}\n")
   }
 
   text
@@ -56,12 +56,16 @@ pub fn repaired_source(source: Str, repair: Repair) -> Text {
   for touch in repair.touches {
     edit line = lines[line_at(repair.templates, touch.read) - 1]
     (indent, some(rest)) = line.cut_text("read") else panic("a read begins with its keyword")
-    cycle = "{cycle_name(touch.cycle)}: {route(repair.templates, repair.cycles[touch.cycle])}"
+    cycle = reason_for(repair, touch)
     line_end = if rest.ends_with("\r") { "\r\n" } else { "\n" }
     line = "{indent}# Was a read. This breaks the cycle {cycle}{line_end}{indent}touch{rest}"
   }
 
   lines.join("\n")
+}
+
+fn reason_for(repair: Repair, touch: Touch) -> Text {
+  "{cycle_name(touch.cycle)}: {route(repair.templates, repair.cycles[touch.cycle])}"
 }
 
 fn cycle_name(index: Int) -> Text { "C{index + 1}" }

@@ -4,8 +4,10 @@ import io
 import scan
 import system
 import ./findings
+import ./jobs { Job }
 import ./records
 import ./repairs
+import ./schedules
 import ./storage
 import ./templates
 
@@ -17,8 +19,23 @@ type Command =
   | repair(templates: cli.File)  // print the templates with their repairs
   | load(store: cli.File, records: cli.File)  // put records in a store, making it if need be
   | dump(store: cli.File)  // print a store's records
+  // run and save sessions
+  | run(store: cli.File, templates: cli.File, sessions: cli.File, RunOptions)
+  // try sessions with and without the repairs
+  | compare(store: cli.File, templates: cli.File, sessions: cli.File, CompareOptions)
+
+data RunOptions {
+  retry: Bool,       // run a call again if it loses a conflict
+  unrepaired: Bool,  // run the templates as they're written, even if that's unsafe
+}
+
+data CompareOptions {
+  retry: Bool,  // run a call again if it loses a conflict
+}
 
 Options is cli.Cli { command as "COMMAND" }
+RunOptions is cli.Cli
+CompareOptions is cli.Cli
 
 // What to print. Nothing is reported until the command has finished, and has saved its work.
 data Report { text: Text, exit_code: u8 = 0 }
@@ -63,12 +80,41 @@ fn dump(store: cli.File) -> Text {
   changes.map(change => "{change}\n").join("")
 }
 
+fn run(store: cli.File, job: Job, options: RunOptions) -> Report {
+  opened = storage.open(store.path())
+  trial = if options.unrepaired {
+    job.without_repairs(opened.records, options.retry)
+  } else {
+    job.with_repairs(opened.records, options.retry)
+  }
+
+  opened.save(trial.changes)
+  Report { text: trial.text, exit_code: if trial.is_serializable { 0 } else { 1 } }
+}
+
+fn compare(store: cli.File, job: Job, options: CompareOptions) -> Text {
+  base = storage.read(store.path())
+  without = job.without_repairs(base, options.retry)
+  repaired = job.with_repairs(base, options.retry)
+  "== Without the repairs ==\n{without.text}\n== With the repairs ==\n{repaired.text}"
+}
+
+fn read_job(templates_file: cli.File, sessions_file: cli.File) -> Job {
+  written = parse_file(templates_file, templates.parse)
+  schedule = parse_file(sessions_file, text => schedules.parse(text, written))
+  Job { written, schedule }
+}
+
 fn carry_out(command: Command) -> Report {
   match command {
     :check(file) => check(file)
     :repair(file) => Report { text: repair(file) }
     :load(store, file) => Report { text: load(store, file) }
     :dump(store) => Report { text: dump(store) }
+    :run(store, set, schedule, options) => run(store, read_job(set, schedule), options)
+    :compare(store, set, schedule, options) => {
+      Report { text: compare(store, read_job(set, schedule), options) }
+    }
   }
 }
 

@@ -3,12 +3,16 @@ import server/scenarios {
   CommandResult, check_all_or_nothing, check_concurrent, read_file, read_file_bytes, remove_file,
   run_command, start_command, write_file,
 }
+import ./helpers { bank }
 
+const bank_sessions: Str = embed "../examples/bank.sessions"
 const accounts = "checking[\"ann\"] = 70\nsavings[\"ann\"] = 80\n"
 
 // Runs a test's commands on a machine whose store, db, has Ann's accounts.
 fn with_store(scene: fn()) {
   scenarios.run(main, autostart: false, files: [("accounts", accounts)], () => {
+    write_file("bank", bank)
+    write_file("race", bank_sessions)
     write_file("more", "checking[\"bob\"] = 5\nsavings[\"ann\"] = none\n")
     write_file("churn", List.filled_by(200, n => "counter[] = {n}\n").join(""))
     expect run_command("load db accounts") == CommandResult { stdout: "Loaded 2 records.\n" }
@@ -50,7 +54,7 @@ test "check shows the graph and each dangerous cycle, and exits with 1" with sce
           right reads y[k] (line 6), which left overwrites (line 3)
 
       Repairs:
-        right touches y[k] (line 6), to break C1
+        right touches y[k] (line 6), to break C1: left -> right -> left
 
       """
     expect run_command("check swaps") == CommandResult { exit_code: 1, stdout }
@@ -138,10 +142,104 @@ test "a change to any byte of a store, or a cut anywhere in it, is refused" with
   })
 }
 
-// Adding to the log, and compacting it.
+const race_start = """
+    left   begin withdraw_checking("ann", 100)
+    right  begin withdraw_savings("ann", 100)
+    left   read checking["ann"] = 70
+    left   read savings["ann"] = 80
+    left   requirement met
+    left   write checking["ann"] = -30
+    left   committed
+
+  """
+
+const unrepaired_race = race_start + """
+    right  read checking["ann"] = 70
+    right  read savings["ann"] = 80
+    right  requirement met
+    right  write savings["ann"] = -20
+    right  committed
+    audit  begin statement("ann")
+    audit  read checking["ann"] = -30
+    audit  read savings["ann"] = -20
+    audit  show "ann", -50
+    audit  committed
+  Changed records:
+    checking["ann"] = -30
+    savings["ann"] = -20
+  No one-at-a-time order fits these reads and writes:
+    left read savings["ann"] before right overwrote it
+    right read checking["ann"] before left overwrote it
+
+  """
+
+const repaired_race = """
+  Repairs:
+    withdraw_savings touches checking[customer] (line 12), to break C1: withdraw_checking -> withdraw_savings -> withdraw_checking
+  Sessions:
+  {race_start}  right  touch checking["ann"] = 70
+    right  read savings["ann"] = 80
+    right  requirement met
+    right  write savings["ann"] = -20
+    right  rolled back: another session wrote checking["ann"] first
+    audit  begin statement("ann")
+    audit  read checking["ann"] = -30
+    audit  read savings["ann"] = 80
+    audit  show "ann", 50
+    audit  committed
+  Changed records:
+    checking["ann"] = -30
+  Same as one at a time: left, audit
+
+  """
+
+test "compare shows the sessions with and without the repairs, and saves neither" with scenarios {
+  with_store(() => {
+    stdout = "== Without the repairs ==\nSessions:\n{unrepaired_race}\n"
+      + "== With the repairs ==\n{repaired_race}"
+    expect run_command("compare db bank race") == CommandResult { stdout }
+    expect run_command("dump db").stdout == accounts
+  })
+}
+
+test "run saves what the repaired templates commit" with scenarios {
+  with_store(() => {
+    expect run_command("run db bank race") == CommandResult { stdout: repaired_race }
+    expect run_command("dump db").stdout == accounts.replace("70", "-30")
+  })
+}
+
+test "run --unrepaired saves an anomaly, and exits with 1" with scenarios {
+  with_store(() => {
+    expect run_command("run db bank race --unrepaired")
+      == CommandResult { exit_code: 1, stdout: "Sessions:\n{unrepaired_race}" }
+    expect run_command("dump db").stdout == accounts.replace("70", "-30").replace("80", "-20")
+  })
+}
+
+test "with --retry, the loser runs again and finds too little money" with scenarios {
+  with_store(() => {
+    result = run_command("{each("run", "compare")} db bank race --retry")
+    expect result.stdout.contains("right  rolled back: the requirement on line 14 isn't met\n")
+  })
+}
+
+test "a fault rolls back only its own session, and a mistake in the file runs none" with scenarios {
+  with_store(() => {
+    write_file("fault", "p run deposit(\"eve\", 1)\nq run deposit(\"ann\", 1)\n")
+    write_file("typo", "p run deposit(\"ann\", 1)\nq commit\n")
+    expect run_command("run db bank fault").stdout
+      .contains("p  rolled back: line 21: expected a number, but got none\n")
+    expect run_command("run db bank typo") == failure(2, "typo:2:3: q hasn't begun")
+    expect run_command("dump db").stdout == accounts.replace("70", "71")
+  })
+}
+
+// `churn` is long enough to have the log compacted.
 table Writing | arguments: Str {
   load        | "load db more"
   compact     | "load db churn"
+  run         | "run db bank race"
 }
 
 test "whatever fails, a command saves all of its changes or none" with scenarios {

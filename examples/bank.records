@@ -1,0 +1,2 @@
+checking["ann"] = 70
+savings["ann"] = 80
