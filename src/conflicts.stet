@@ -54,6 +54,9 @@ fn must_match(ours: Pattern, theirs: Pattern, read: Pattern, written: Pattern) -
 fn is_covered(reader: Template, read: Pattern, writer: Template, written: Pattern) -> Bool {
   reader.steps.any(our_step => {
     ours = our_step.action.surely_writes() else return false
+
+    // Nothing can be matched with any other variable, and a long template is slow without this.
+    if not ours.terms.all(term => term is :literal(_) or read.terms.has(term)) { return false }
     must_match(ours, written, read, written) or writer.steps.any(their_step => {
       their_step.action.surely_writes() is some(theirs) and must_match(ours, theirs, read, written)
     })
