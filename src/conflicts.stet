@@ -18,6 +18,25 @@ pub table Kind | label: Str {
 
 pub data Link { kind: Kind, from: Place, to: Place }
 
+pub spec fn Place.is_in(self, templates: [Template]) -> Bool {
+  @template < templates.size and @step < templates[@template].steps.size
+}
+
+// Whether the graph of these templates has this link.
+pub spec fn Link.is_in(self, templates: [Template]) -> Bool {
+  @from.is_in(templates) and @to.is_in(templates) and kind_of_link(templates, @from, @to) == @kind
+}
+
+// Whether there's an exposed link from one template to the other.
+pub spec fn exposes(reader: Template, writer: Template) -> Bool {
+  any read_at in 0..reader.steps.size { read_exposes(reader, read_at, writer) }
+}
+
+pub spec fn read_exposes(reader: Template, read_at: Int, writer: Template) -> Bool {
+  0 <= read_at < reader.steps.size
+    and any write_at in 0..writer.steps.size { is_exposed(reader, read_at, writer, write_at) }
+}
+
 // Whether some run of each could give these patterns the same key.
 pub fn may_match(a: Pattern, b: Pattern) -> Bool {
   if a.table_name != b.table_name or a.terms.size != b.terms.size { return false }
@@ -65,6 +84,8 @@ fn is_covered(reader: Template, read: Pattern, writer: Template, written: Patter
 
 // Whether these steps have an exposed link between them.
 pub fn is_exposed(reader: Template, read_at: Size, writer: Template, write_at: Size) -> Bool {
+  require read_at < reader.steps.size and write_at < writer.steps.size
+
   :read(read) = reader.steps[read_at].action else return false
   written = writer.steps[write_at].action.may_write() else return false
   may_match(read, written) and not is_covered(reader, read, writer, written)
@@ -93,6 +114,10 @@ fn may_share(first: read Pattern?, second: read Pattern?) -> Bool {
 
 // Every link from one template to another.
 pub fn links(templates: [Template], start: Size, end: Size) -> List<Link> {
+  claim every link in result {
+    link.is_in(templates) and link.from.template == start and link.to.template == end
+  }
+
   var found = List<Link>()
   for from_step in 0..templates[start].steps.size {
     for to_step in 0..templates[end].steps.size {

@@ -1,6 +1,6 @@
 // Dangerous cycles: those with two exposed links in a row. Every anomaly of snapshot isolation
 // follows one.
-import ./conflicts { Link, Place }
+import ./conflicts { Link, Place, exposes }
 import ./templates { Template }
 
 // `first` and `second` are exposed, and `way_back` leads from the end of the second to the start of
@@ -12,14 +12,94 @@ pub fn Cycle.links(self) -> List<Link> { [@first, @second] + @way_back }
 // Touching either of these reads breaks the cycle.
 pub fn Cycle.has_read(self, read: Place) -> Bool { @first.from == read or @second.from == read }
 
+// Whether its links are all in the graph and join up, and the first two are exposed.
+pub spec fn Cycle.is_dangerous(self, templates: [Template]) -> Bool {
+  is_exposed_link(templates, @first, @first.from.template, @second.from.template)
+    and is_exposed_link(templates, @second, @second.from.template, @second.to.template)
+    and is_path(templates, @way_back, @second.to.template, @first.from.template)
+}
+
+spec fn is_exposed_link(templates: [Template], link: Link, start: Int, end: Int) -> Bool {
+  link.is_in(templates)
+    and link.kind is :exposed
+    and link.from.template == start
+    and link.to.template == end
+}
+
+spec fn is_path(templates: [Template], links: [Link], start: Int, end: Int) -> Bool {
+  link = links.first() else return start == end
+  link.is_in(templates)
+    and link.from.template == start
+    and is_path(templates, links[1..], link.to.template, end)
+}
+
+// No template has an exposed link both into it and out of it, so no cycle is dangerous.
+pub spec fn is_safe(templates: [Template]) -> Bool {
+  every first in templates {
+    every middle in templates {
+      every last in templates { not (exposes(first, middle) and exposes(middle, last)) }
+    }
+  }
+}
+
+// Whether a read has an exposed link that leads on to another.
+pub spec fn starts_two_in_a_row(templates: [Template], read: Place) -> Bool {
+  read.is_in(templates) and any middle in templates {
+    conflicts.read_exposes(templates[read.template], read.step, middle)
+      and any last in templates { exposes(middle, last) }
+  }
+}
+
 // For each template, one exposed link that leads into it and one that leads out, if it has any.
 pub data Exposure { incoming: List<Link?>, outgoing: List<Link?> }
 
+spec fn Exposure.has_seen(self, templates: [Template], reader: Int, writer: Int) -> Bool {
+  if not (0 <= reader < min(templates.size, @outgoing.size)) { return false }
+  if not (0 <= writer < min(templates.size, @incoming.size)) { return false }
+  not exposes(templates[reader], templates[writer])
+    or (@outgoing[reader] is not none and @incoming[writer] is not none)
+}
+
+// It misses no exposed link.
+pub spec fn Exposure.is_complete(self, templates: [Template]) -> Bool {
+  @incoming.size == templates.size
+    and @outgoing.size == templates.size
+    and every reader in 0..templates.size {
+      every writer in 0..templates.size { @has_seen(templates, reader, writer) }
+    }
+}
+
+// Each link that it holds is real, and is filed under the right template.
+pub spec fn Exposure.is_accurate(self, templates: [Template]) -> Bool {
+  (every at, entry in @incoming {
+    if entry is some(link) { is_exposed_link(templates, link, link.from.template, at) }
+  })
+    and every at, entry in @outgoing {
+      if entry is some(link) { is_exposed_link(templates, link, at, link.to.template) }
+    }
+}
+
 pub fn Exposure.of(templates: [Template]) -> Exposure {
+  claim result.is_complete(templates) and result.is_accurate(templates)
+
   nothing = List<Link?>.filled(templates.size, none)
   var exposure = Exposure { incoming: nothing, outgoing: nothing }
   for reader in 0..templates.size {
-    for writer in 0..templates.size { exposure.add_between(templates, reader, writer) }
+    invariant exposure.is_accurate(templates)
+    invariant every r in 0..reader {
+      every w in 0..templates.size { exposure.has_seen(templates, r, w) }
+    }
+
+    for writer in 0..templates.size {
+      invariant exposure.is_accurate(templates)
+      invariant every r in 0..reader {
+        every w in 0..templates.size { exposure.has_seen(templates, r, w) }
+      }
+
+      invariant every w in 0..writer { exposure.has_seen(templates, reader, w) }
+
+      exposure.add_between(templates, reader, writer)
+    }
   }
 
   exposure
@@ -27,13 +107,29 @@ pub fn Exposure.of(templates: [Template]) -> Exposure {
 
 // Adds the links to and from a template that has changed.
 pub fn Exposure.add_links_of(edit self, templates: [Template], changed: Size) {
+  claim @has_grown_from(old self)
+  claim every other in 0..templates.size {
+    @has_seen(templates, changed, other) and @has_seen(templates, other, changed)
+  }
+
   for other in 0..templates.size {
+    invariant @has_grown_from(old self)
+    invariant every done in 0..other {
+      @has_seen(templates, changed, done) and @has_seen(templates, done, changed)
+    }
+
     @add_between(templates, changed, other)
     @add_between(templates, other, changed)
   }
 }
 
 pub fn Exposure.has_two_in_a_row(self) -> Bool {
+  claim if not result {
+    every at, link in @incoming {
+      link is none or (at < @outgoing.size and @outgoing[at] is none)
+    }
+  }
+
   for position, link in @incoming {
     if link is not none and @outgoing[position] is not none { return true }
   }
@@ -41,7 +137,19 @@ pub fn Exposure.has_two_in_a_row(self) -> Bool {
   false
 }
 
+spec fn Exposure.has_grown_from(self, before: Exposure) -> Bool {
+  @incoming.size == before.incoming.size
+    and @outgoing.size == before.outgoing.size
+    and (every at, link in before.incoming { link is none or @incoming[at] is not none })
+    and every at, link in before.outgoing { link is none or @outgoing[at] is not none }
+}
+
 fn Exposure.add_between(edit self, templates: [Template], reader: Size, writer: Size) {
+  require reader < templates.size and writer < templates.size
+  require @incoming.size == templates.size and @outgoing.size == templates.size
+  claim @has_grown_from(old self) and @has_seen(templates, reader, writer)
+  claim if (old self).is_accurate(templates) { @is_accurate(templates) }
+
   if @outgoing[reader] is not none and @incoming[writer] is not none { return }
   link = exposed_between(templates, reader, writer) else return
   if @outgoing[reader] is none { @outgoing[reader] = link }
@@ -49,6 +157,10 @@ fn Exposure.add_between(edit self, templates: [Template], reader: Size, writer: 
 }
 
 fn exposed_between(templates: [Template], reader: Size, writer: Size) -> Link? {
+  require reader < templates.size and writer < templates.size
+  claim (result is not none) == exposes(templates[reader], templates[writer])
+  claim if result is some(link) { is_exposed_link(templates, link, reader, writer) }
+
   for step in 0..templates[reader].steps.size {
     if exposed_from(templates, Place { template: reader, step }, writer) is some(link) {
       return link
@@ -59,6 +171,13 @@ fn exposed_between(templates: [Template], reader: Size, writer: Size) -> Link? {
 }
 
 fn exposed_from(templates: [Template], read: Place, writer: Size) -> Link? {
+  proved require read.is_in(templates) and writer < templates.size
+  claim (result is not none)
+    == conflicts.read_exposes(templates[read.template], read.step, templates[writer])
+  claim if result is some(link) {
+    link.from == read and is_exposed_link(templates, link, read.template, writer)
+  }
+
   for step in 0..templates[writer].steps.size {
     if conflicts.is_exposed(templates[read.template], read.step, templates[writer], step) {
       return Link { kind: :exposed, from: read, to: Place { template: writer, step } }
@@ -71,10 +190,28 @@ fn exposed_from(templates: [Template], read: Place, writer: Size) -> Link? {
 // There can be far too many dangerous cycles to list, so this returns just enough of them to have
 // every read that's part of any.
 pub fn find(templates: [Template]) -> List<Cycle> {
+  claim every cycle in result { cycle.is_dangerous(templates) }
+  claim every read: Place {
+    if starts_two_in_a_row(templates, read) { result.any(cycle => cycle.has_read(read)) }
+  }
+
   exposure = Exposure.of(templates)
   var found = List<Cycle>()
   for position, template in templates {
+    invariant every read: Place {
+      if read.template < position and starts_two_in_a_row(templates, read) {
+        found.any(cycle => cycle.has_read(read))
+      }
+    }
+
     for step in 0..template.steps.size {
+      invariant every read: Place {
+        if (read.template < position or (read.template == position and read.step < step))
+            and starts_two_in_a_row(templates, read) {
+          found.any(cycle => cycle.has_read(read))
+        }
+      }
+
       read = Place { template: position, step }
       if found.any(cycle => cycle.has_read(read)) { continue }
       if cycle_through(templates, exposure, read) is some(cycle) { found.push(cycle) }
@@ -86,8 +223,19 @@ pub fn find(templates: [Template]) -> List<Cycle> {
 
 // Prefers a cycle of just two links, which is the easiest to understand.
 fn cycle_through(templates: [Template], exposure: Exposure, read: Place) -> Cycle? {
+  proved require read.is_in(templates)
+  proved require exposure.is_complete(templates) and exposure.is_accurate(templates)
+  claim if result is some(cycle) { cycle.is_dangerous(templates) and cycle.has_read(read) }
+  claim if starts_two_in_a_row(templates, read) { result is not none }
+
   var longer: Cycle? = none
   for writer in 0..templates.size {
+    invariant longer is not none or every middle in 0..writer {
+      if conflicts.read_exposes(templates[read.template], read.step, templates[middle]) {
+        exposure.outgoing[middle] is none
+      }
+    }
+
     link = exposed_from(templates, read, writer) else continue
     if exposed_between(templates, writer, read.template) is some(back) {
       return Cycle { first: link, second: back, way_back: [] }
@@ -107,6 +255,10 @@ fn cycle_through(templates: [Template], exposure: Exposure, read: Place) -> Cycl
 // There's always a way back. Where one template can read a record before another overwrites it, a
 // later run of it can read the new value.
 fn closed(templates: [Template], first: Link, second: Link) -> Cycle {
+  proved require is_exposed_link(templates, first, first.from.template, second.from.template)
+  proved require is_exposed_link(templates, second, second.from.template, second.to.template)
+  claim result.is_dangerous(templates) and result.first == first and result.second == second
+
   if conflicts.links(templates, second.to.template, first.from.template).first() is some(direct) {
     return Cycle { first, second, way_back: [direct] }
   }
@@ -115,3 +267,11 @@ fn closed(templates: [Template], first: Link, second: Link) -> Cycle {
 }
 
 fn reversed(link: Link) -> Link { Link { kind: :feeds, from: link.to, to: link.from } }
+
+pub proof fn danger_is_unsafe(templates: [Template], cycle: Cycle) {
+  require cycle.is_dangerous(templates)
+  claim not is_safe(templates)
+
+  prove exposes(templates[cycle.first.from.template], templates[cycle.first.to.template])
+  prove exposes(templates[cycle.second.from.template], templates[cycle.second.to.template])
+}

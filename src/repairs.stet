@@ -1,8 +1,8 @@
 // Chooses the reads to turn into dummy writes. It begins by touching every read that's part of a
 // dangerous cycle, and then takes back each touch that the others make needless.
-import ./conflicts { Place }
-import ./cycles { Cycle, Exposure }
-import ./templates { Template }
+import ./conflicts { Place, exposes }
+import ./cycles { Cycle, Exposure, is_safe }
+import ./templates { Action, Step, Template }
 
 // An added write, and the position in `cycles` of a cycle that calls for it.
 pub data Touch { read: Place, cycle: Size }
@@ -11,59 +11,206 @@ pub data Touch { read: Place, cycle: Size }
 pub data Repair { cycles: List<Cycle>, touches: List<Touch>, templates: List<Template> }
 
 pub fn repair(written: [Template]) -> Repair {
+  claim is_safe(result.templates)
+  claim if is_safe(written) { result.touches.is_empty() and result.templates == written }
+
+  // Each added write is on a read of the dangerous cycle that it names.
+  claim every cycle in result.cycles { cycle.is_dangerous(written) }
+  claim every touch in result.touches { touch.is_justified(result.cycles) }
+
+  // Nothing changes but that the listed reads become touches.
+  claim only_touches(written, result.templates, result.touches)
+  claim every touch in result.touches { action_at(result.templates, touch.read) is :touch(_) }
+
   found = cycles.find(written)
-  var candidates = touches_for(found), repaired = copy written
-  for touch in candidates { set_touched(edit repaired, touch.read, true) }
+  proof if found.size > 0 { cycles.danger_is_unsafe(written, found[0]) }
+  candidates = touches_for(found)
+  prove every touch in candidates { is_read(written, touch.read) }
+  var repaired = touch_all(written, candidates), exposure = Exposure.of(repaired)
+  proof touching_all_is_safe(written, repaired, candidates)
+  for touch in in_order_of_trial(candidates, written, found) {
+    invariant is_safe(repaired) and exposure.is_complete(repaired)
+    invariant only_touches(written, repaired, candidates)
 
-  // The first to be tried are the likeliest to go. A template that only reads can never lose a
-  // conflict, which is worth keeping, and a read that's in many cycles breaks them all at once.
-  candidates.sort_by(
-    touch => (
-      written[touch.read.template].steps.any(step => step.action is :write(_, _, _)),
-      found.count(cycle => cycle.has_read(touch.read)),
-    )
-  )
-
-  var exposure = Exposure.of(repaired), touches = List<Touch>()
-  for touch in candidates {
-    if not take_back(edit repaired, edit exposure, touch.read) { touches.push(touch) }
+    take_back(edit repaired, edit exposure, touch.read)
   }
 
-  touches.sort_by(touch => (touch.read.template, touch.read.step))
+  touches = candidates.filter(touch => action_at(repaired, touch.read) is :touch(_))
   Repair { cycles: found, touches, templates: repaired }
 }
 
 // A touch for each read in these cycles, which names the first that it's in.
 fn touches_for(found: [Cycle]) -> List<Touch> {
+  claim every touch in result { touch.is_justified(found) }
+  claim every cycle in found {
+    lists(result, cycle.first.from) and lists(result, cycle.second.from)
+  }
+
   var touches = List<Touch>()
   for position, cycle in found {
     for read in [cycle.first.from, cycle.second.from] {
-      if not touches.any(touch => touch.read == read) {
-        touches.push(Touch { read, cycle: position })
-      }
+      if touches.any(touch => touch.read == read) { continue }
+      touches.push(Touch { read, cycle: position })
     }
   }
 
   touches
 }
 
+fn touch_all(written: [Template], touches: [Touch]) -> List<Template> {
+  proved require every touch in touches { is_read(written, touch.read) }
+  claim only_touches(written, result, touches)
+  claim every touch in touches { action_at(result, touch.read) is :touch(_) }
+
+  var touched = copy written
+  for at, touch in touches {
+    invariant only_touches(written, touched, touches)
+    invariant every done in touches[..at] { action_at(touched, done.read) is :touch(_) }
+
+    set_touched(edit touched, touch.read, true)
+  }
+
+  touched
+}
+
+// The first to be tried are the likeliest to go. A template that only reads can never lose a
+// conflict, which is worth keeping, and a read that's in many cycles breaks them all at once.
+fn in_order_of_trial(touches: [Touch], written: [Template], found: [Cycle]) -> List<Touch> {
+  claim every touch in result { touches.has(touch) }
+
+  touches.sorted_by(
+    touch => (
+      written[touch.read.template].steps.any(step => step.action is :write(_, _, _)),
+      found.count(cycle => cycle.has_read(touch.read)),
+    )
+  )
+}
+
 // Makes a touch a plain read again, unless that would open a dangerous cycle. Taking one back never
 // hides a link, so `exposure` only has to grow.
-fn take_back(edit repaired: List<Template>, edit exposure: Exposure, read: Place) -> Bool {
+fn take_back(edit repaired: List<Template>, edit exposure: Exposure, read: Place) {
+  proved require read.is_in(repaired) and is_safe(repaired) and exposure.is_complete(repaired)
+  claim is_safe(repaired) and exposure.is_complete(repaired)
+  claim identical(repaired, old repaired) or is_set(old repaired, repaired, read, false)
+
+  before = copy repaired[read.template]
   set_touched(edit repaired, read, false)
   var wider = copy exposure
   wider.add_links_of(repaired, read.template)
-  if wider.has_two_in_a_row() {
-    set_touched(edit repaired, read, true)
-    return false
-  }
-
-  exposure = wider
-  true
+  prove wider.is_complete(repaired)
+  if wider.has_two_in_a_row() { repaired[read.template] = before } else { exposure = wider }
 }
 
 fn set_touched(edit templates: List<Template>, read: Place, is_touched: Bool) {
+  proved require read.is_in(templates)
+  claim is_set(old templates, templates, read, is_touched)
+
   edit action = templates[read.template].steps[read.step].action
   pattern = action.reads() else panic("an exposed link starts at a read")
   action = if is_touched { :touch(pattern) } else { :read(pattern) }
+}
+
+fn action_at(templates: [Template], place: Place) -> read Action {
+  templates[place.template].steps[place.step].action
+}
+
+spec fn Touch.is_justified(self, found: [Cycle]) -> Bool {
+  @cycle < found.size and found[@cycle].has_read(@read)
+}
+
+spec fn lists(touches: [Touch], read: Place) -> Bool {
+  any touch in touches { touch.read == read }
+}
+
+spec fn is_read(templates: [Template], place: Place) -> Bool {
+  place.is_in(templates) and templates[place.template].steps[place.step].action is :read(_)
+}
+
+// Whether the two are the same, except that some of the listed reads may have become touches.
+spec fn only_touches(written: [Template], repaired: [Template], touches: [Touch]) -> Bool {
+  repaired.size == written.size and every position, template in written {
+    has_same_shape(template, repaired[position]) and every at, step in template.steps {
+      identical(repaired[position].steps[at], step)
+        or (is_touch_of(step, repaired[position].steps[at])
+          and any touch in touches { touch.read.template == position and touch.read.step == at })
+    }
+  }
+}
+
+spec fn has_same_shape(before: Template, after: Template) -> Bool {
+  identical(before, Template { ..after, steps: before.steps })
+    and before.steps.size == after.steps.size
+}
+
+spec fn is_touch_of(before: Step, after: Step) -> Bool {
+  before.line == after.line
+    and before.action is :read(read)
+    and after.action is :touch(touched)
+    and identical(read, touched)
+}
+
+// Whether the only difference is that this read or touch is now the one that `is_touched` says.
+spec fn is_set(before: [Template], after: [Template], read: Place, is_touched: Bool) -> Bool {
+  if not read.is_in(before) { return false }
+  template = before[read.template]
+  step = template.steps[read.step]
+  pattern = step.action.reads() else return false
+  action: Action = if is_touched { :touch(pattern) } else { :read(pattern) }
+  steps = template.steps.with_item_at(read.step, Step { ..step, action })
+  identical(after, before.with_item_at(read.template, Template { ..template, steps }))
+}
+
+spec fn adds_touches(before: Template, after: Template) -> Bool {
+  before.steps.size == after.steps.size and every at, step in before.steps {
+    identical(after.steps[at], step) or is_touch_of(step, after.steps[at])
+  }
+}
+
+proof fn touches_expose_nothing(
+  reader: Template,
+  writer: Template,
+  new_reader: Template,
+  new_writer: Template,
+) {
+  require adds_touches(reader, new_reader) and adds_touches(writer, new_writer)
+  claim every read_at in 0..reader.steps.size {
+    every write_at in 0..writer.steps.size {
+      if conflicts.is_exposed(new_reader, read_at, new_writer, write_at) {
+        conflicts.is_exposed(reader, read_at, writer, write_at)
+      }
+    }
+  }
+}
+
+proof fn touching_all_is_safe(written: [Template], touched: [Template], touches: [Touch]) {
+  require only_touches(written, touched, touches)
+  require every touch in touches {
+    touch.read.is_in(touched) and action_at(touched, touch.read) is :touch(_)
+  }
+
+  require every read: Place {
+    if cycles.starts_two_in_a_row(written, read) { lists(touches, read) }
+  }
+
+  claim is_safe(touched)
+
+  prove every a in 0..written.size {
+    every b in 0..written.size {
+      every c in 0..written.size {
+        not (exposes(touched[a], touched[b]) and exposes(touched[b], touched[c]))
+      }
+    }
+  } by {
+    touches_expose_nothing(written[a], written[b], touched[a], touched[b])
+    touches_expose_nothing(written[b], written[c], touched[b], touched[c])
+    prove every step in 0..written[a].steps.size {
+      if conflicts.read_exposes(touched[a], step, touched[b]) and exposes(touched[b], touched[c]) {
+        false
+      }
+    } by {
+      prove exposes(written[b], written[c])
+      prove cycles.starts_two_in_a_row(written, Place { template: a, step })
+      prove touched[a].steps[step].action is :touch(_)
+    }
+  }
 }
