@@ -46,7 +46,16 @@ pub const reserved_words: List<Text> = [
 // Why a script couldn't go on.
 pub data Fault { message: Text }
 
+pub spec fn Term.stands_for(self, value: Value, variables: [Value]) -> Bool {
+  match self {
+    :literal(literal) => literal == value
+    :variable(number) => number < variables.size and variables[number] == value
+  }
+}
+
 pub fn Term.value(self, variables: [Value]) -> Value {
+  claim @stands_for(result, variables)
+
   match self {
     :literal(value) => value
     :variable(number) => variables[number]

@@ -21,12 +21,56 @@ pub data Commit { call: Size, transaction: Transaction }
 // `commits` are in the order that they were made, so the one at position n was made at time n + 1.
 pub data Outcome { trace: List<TraceEntry>, commits: List<Commit>, changes: List<Change> }
 
+// Each commit took every step of its call's template.
+pub spec fn are_whole_runs(commits: [Commit], templates: [Template], calls: [Call]) -> Bool {
+  every commit in commits {
+    is_running(commit.transaction, commit.call, templates, calls)
+      and commit.transaction.steps_taken == templates[calls[commit.call].template].steps.size
+  }
+}
+
+// Each saw only earlier commits, and if two wrote or touched one record, the later saw the earlier.
+pub spec fn are_isolated(commits: [Commit]) -> Bool {
+  every later, commit in commits {
+    0 <= commit.transaction.snapshot <= later
+      and every earlier in commit.transaction.snapshot..later {
+        every key: Key {
+          not (commit.transaction.writes.has(key) and commits[earlier].transaction.writes.has(key))
+        }
+      }
+  }
+}
+
+spec fn is_running(
+  transaction: Transaction,
+  id: Int,
+  templates: [Template],
+  calls: [Call],
+) -> Bool {
+  0 <= id < calls.size
+    and calls[id].template < templates.size
+    and transaction.follows(templates[calls[id].template])
+}
+
+// A call's id is its position in `calls`.
 type Engine {
+  templates: [Template],
+  calls: [Call],
   store: Store,
   open: Map<Size, Transaction> = Map(),
   trace: List<TraceEntry> = [],
   commits: List<Commit> = [],
 }
+  claim every id, transaction in @open { is_running(transaction, id, @templates, @calls) }
+  claim every _, transaction in @open { 0 <= transaction.snapshot <= @store.now }
+  claim @commits.size == @store.now
+  claim are_whole_runs(@commits, @templates, @calls) and are_isolated(@commits)
+  claim every position, commit in @commits {
+    every key, _ in commit.transaction.writes { @store.last_written(key) > position }
+  }
+  claim every method {
+    identical(@templates, old @templates) and identical(@calls, old @calls)
+  }
 
 // With `retries`, a call that loses a conflict is at once run again, on a new snapshot.
 pub fn play(
@@ -35,14 +79,15 @@ pub fn play(
   schedule: Schedule,
   retries: Bool = false,
 ) -> Outcome {
-  var engine = Engine { store: Store.new(base) }
+  claim are_whole_runs(result.commits, templates, schedule.calls)
+  claim are_isolated(result.commits)
+
+  var engine = Engine { templates, calls: schedule.calls, store: Store.new(base) }
   for event in schedule.events {
-    call = schedule.calls[event.call]
-    template = templates[call.template]
-    engine.make(event.move, event.call, call, template)
+    engine.make(event.move, event.call)
     if retries and engine.trace.last()?.happening is some(:lost(_)) {
-      engine.make(:begin, event.call, call, template)
-      engine.make(:commit, event.call, call, template)
+      engine.make(:begin, event.call)
+      engine.make(:commit, event.call)
     }
   }
 
@@ -51,25 +96,31 @@ pub fn play(
 }
 
 // A call that has been stopped is no longer open, and its later moves do nothing.
-fn Engine.make(edit self, move: Move, id: Size, call: Call, template: Template) {
+fn Engine.make(edit self, move: Move, id: Size) {
   match move {
-    :begin => {
-      @open[id] = Transaction.begin(@store, call.arguments)
-      @note(id, :began)
-    }
-    :step => _ = @step(id, template)
+    :begin => @begin(id)
+    :step => _ = @step(id)
     :commit => {
-      while @step(id, template) {}
+      while @step(id) {}
       @commit(id)
     }
     :abort => if @open.swap_remove(id) is not none { @note(id, :aborted) }
   }
 }
 
+fn Engine.begin(edit self, id: Size) {
+  require id < @calls.size and @calls[id].template < @templates.size
+
+  @open[id] = Transaction.begin(@store, @calls[id].arguments)
+  @note(id, :began)
+}
+
 // Returns whether the call took a step and can go on.
-fn Engine.step(edit self, id: Size, template: Template) -> Bool {
+fn Engine.step(edit self, id: Size) -> Bool {
+  claim result or @has_no_steps_left(id)
+
   edit transaction = @open.get(id) else return false
-  taken = transaction.step(template, @store) catch stop {
+  taken = transaction.step(@templates[@calls[id].template], @store) catch stop {
     _ = @open.swap_remove(id)
     @note(id, :stopped(stop))
     return false
@@ -80,13 +131,20 @@ fn Engine.step(edit self, id: Size, template: Template) -> Bool {
   true
 }
 
+spec fn Engine.has_no_steps_left(self, id: Size) -> Bool {
+  transaction = @open.get(id) else return true
+  transaction.steps_taken == @templates[@calls[id].template].steps.size
+}
+
 fn Engine.commit(edit self, id: Size) {
+  proved require @has_no_steps_left(id)
+
   transaction = @open.swap_remove(id) else return
   if @store.commit(transaction.snapshot, transaction.writes) is some(key) {
     @note(id, :lost(key))
   } else {
-    @note(id, :committed)
     @commits.push(Commit { call: id, transaction })
+    @note(id, :committed)
   }
 }
 

@@ -33,7 +33,15 @@ pub data Template {
   steps: List<Step>,
 }
 
+pub spec fn Pattern.names(self, key: Key, variables: [Value]) -> Bool {
+  key.table_name == @table_name
+    and key.parts.size == @terms.size
+    and every at, term in @terms { term.stands_for(key.parts[at], variables) }
+}
+
 pub fn Pattern.key(self, variables: [Value]) -> Key {
+  claim @names(result, variables)
+
   Key { table_name: @table_name, parts: @terms.map(term => term.value(variables)) }
 }
 

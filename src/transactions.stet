@@ -33,16 +33,55 @@ pub type Transaction {
   // These are private to the transaction until it commits.
   pub readonly writes: Writes = Map(),
   pub readonly shown: List<List<Value>> = [],
-  variables: List<Value>,
-  steps_taken: Size = 0,
+  pub readonly variables: List<Value>,
+  pub readonly steps_taken: Size = 0,
+}
+
+pub spec fn Transaction.puts(self, key: Key) -> Bool { @writes.get(key) is some(:put(_)) }
+
+// So far it has read and changed only what the template may, and has written all that it must.
+pub spec fn Transaction.follows(self, template: Template) -> Bool {
+  @steps_taken <= template.steps.size
+    and (every key: Key {
+      if @reads.has(key) {
+        any step in template.steps { @reads_by(step.action, key) }
+      }
+    })
+    and (every key: Key {
+      if @puts(key) {
+        any step in template.steps { @writes_by(step.action, key) }
+      }
+    })
+    and every at in 0..@steps_taken { @has_done(template.steps[at].action) }
+}
+
+pub spec fn Transaction.reads_by(self, action: Action, key: Key) -> Bool {
+  action.reads() is some(pattern) and pattern.names(key, @variables)
+}
+
+pub spec fn Transaction.writes_by(self, action: Action, key: Key) -> Bool {
+  action.may_write() is some(pattern) and pattern.names(key, @variables)
+}
+
+pub spec fn Transaction.has_done(self, action: Action) -> Bool {
+  pattern = action.surely_writes() else return true
+  any key, _ in @writes { pattern.names(key, @variables) }
 }
 
 pub fn Transaction.begin(store: Store, arguments: [Value]) -> Transaction {
+  claim result.snapshot == store.now
+  claim every template: Template { result.follows(template) }
+
   Transaction { snapshot: store.now, variables: arguments }
 }
 
 // Takes the next step, or returns none if they've all been taken.
 pub fn Transaction.step(edit self, template: Template, store: Store) -> Effect? fails Stop {
+  proved require @follows(template)
+  claim @snapshot == old @snapshot
+  claim if succeeds { @follows(template) }
+  claim if succeeds and result is none { @steps_taken == template.steps.size }
+
   step = try template.steps.get(@steps_taken)
   effect = @perform(step.action, store) catch fault { fail Stop.fault(step.line, fault.message) }
   if effect is none { fail Stop.unmet_requirement(step.line) }
@@ -52,6 +91,28 @@ pub fn Transaction.step(edit self, template: Template, store: Store) -> Effect? 
 
 // Returns none for a requirement that isn't met.
 fn Transaction.perform(edit self, action: Action, store: Store) -> Effect? fails Fault {
+  claim @snapshot == old @snapshot and @steps_taken == old @steps_taken
+  claim (old @variables).is_prefix_of(@variables)
+  claim every key: Key {
+    if (old @writes).has(key) { @writes.has(key) }
+  }
+
+  claim if succeeds { @has_done(action) }
+  claim if succeeds {
+    every key: Key {
+      if @reads.has(key) { (old @reads).has(key) or @reads_by(action, key) }
+    }
+  }
+
+  // Only a `write` puts a value, and nothing else changes one that has been put.
+  claim if succeeds {
+    every key: Key {
+      if @puts(key) or (old self).puts(key) {
+        @writes.get(key) == (old @writes).get(key) or @writes_by(action, key)
+      }
+    }
+  }
+
   match action {
     :read(pattern) => {
       key = @key(pattern)
