@@ -1,7 +1,11 @@
 // The graph of possible conflicts between templates, after Fekete and others, "Making Snapshot
 // Isolation Serializable" (2005). A link from a template to itself is between two runs of it.
+part proofs/conflicts
+
 import ./expressions { Term }
+import ./records { Key, Value }
 import ./templates { Pattern, Template }
+import ./transactions { Transaction }
 
 // A step of a template, by their positions.
 pub data Place { template: Size, step: Size }

@@ -1,10 +1,12 @@
 // Joins the parts: repairs the templates, plays the sessions and judges what they committed.
+import ./cycles
 import ./findings
+import ./guarantee
 import ./records { Change, Records }
 import ./repairs
 import ./schedules { Schedule }
 import ./serial
-import ./sessions
+import ./sessions { Outcome }
 import ./templates { Template }
 import ./transcript
 
@@ -14,12 +16,12 @@ pub data Job { written: List<Template>, schedule: Schedule }
 pub data Trial { changes: List<Change>, is_serializable: Bool, text: Text }
 
 pub fn Job.without_repairs(self, base: Frozen<Records>, retries: Bool) -> Trial {
-  @play(@written, base, retries)
+  @judge(base, sessions.play(base, @written, @schedule, retries))
 }
 
 pub fn Job.with_repairs(self, base: Frozen<Records>, retries: Bool) -> Trial {
   repair = repairs.repair(@written)
-  var trial = @play(repair.templates, base, retries)
+  var trial = @judge(base, play_safely(base, repair.templates, @schedule, retries))
 
   // Only a bug could cause this, and it mustn't reach the records.
   if not trial.is_serializable {
@@ -30,9 +32,22 @@ pub fn Job.with_repairs(self, base: Frozen<Records>, retries: Bool) -> Trial {
   trial
 }
 
-fn Job.play(self, played: [Template], base: Frozen<Records>, retries: Bool) -> Trial {
-  outcome = sessions.play(base, played, @schedule, retries)
+fn play_safely(
+  base: Frozen<Records>,
+  safe: [Template],
+  schedule: Schedule,
+  retries: Bool,
+) -> Outcome {
+  proved require cycles.is_safe(safe)
+  claim guarantee.fit_one_order(result.commits, safe, schedule.calls)
+
+  outcome = sessions.play(base, safe, schedule, retries)
+  proof guarantee.safe_runs_fit_one_order(outcome.commits, safe, schedule.calls)
+  outcome
+}
+
+fn Job.judge(self, base: Frozen<Records>, outcome: Outcome) -> Trial {
   verdict = serial.judge(base, @written, @schedule, outcome)
-  text = transcript.describe(played, @schedule, outcome, verdict)
+  text = transcript.describe(@written, @schedule, outcome, verdict)
   Trial { changes: outcome.changes, is_serializable: verdict is :order(_), text }
 }
