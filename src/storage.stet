@@ -82,6 +82,9 @@ fn recover(take folder: io.Folder, take lock: io.Lock) -> Storage {
 // Saves all of the changes or none. It uses up the store, since after a failure only the files can
 // say which it was.
 pub fn Storage.save(take self, changes: [Change]) {
+  claim before save_head(_, _) { io.File.sync returned _ }
+  claim if succeeds { io.Folder.save returned _ }
+
   var current = (take @records).into_owned()
   for change in changes { records.apply(edit current, change) }
 

@@ -151,6 +151,12 @@ fn Transaction.perform(edit self, action: Action, store: Store) -> Effect? fails
 
 // Reads a record into the next variable.
 fn Transaction.read(edit self, key: Key, store: Store) -> Value {
+  claim if @writes.get(key) is some(:put(own)) {
+    result == own
+  } else {
+    result == store.value_at(key, @snapshot) and @reads.has(key)
+  }
+
   value = if @writes.get(key) is some(:put(own)) {
     own
   } else {
