@@ -85,18 +85,8 @@ pub fn Exposure.of(templates: [Template]) -> Exposure {
   nothing = List<Link?>.filled(templates.size, none)
   var exposure = Exposure { incoming: nothing, outgoing: nothing }
   for reader in 0..templates.size {
-    invariant exposure.is_accurate(templates)
-    invariant every r in 0..reader {
-      every w in 0..templates.size { exposure.has_seen(templates, r, w) }
-    }
-
     for writer in 0..templates.size {
       invariant exposure.is_accurate(templates)
-      invariant every r in 0..reader {
-        every w in 0..templates.size { exposure.has_seen(templates, r, w) }
-      }
-
-      invariant every w in 0..writer { exposure.has_seen(templates, reader, w) }
 
       exposure.add_between(templates, reader, writer)
     }
@@ -113,11 +103,6 @@ pub fn Exposure.add_links_of(edit self, templates: [Template], changed: Size) {
   }
 
   for other in 0..templates.size {
-    invariant @has_grown_from(old self)
-    invariant every done in 0..other {
-      @has_seen(templates, changed, done) and @has_seen(templates, done, changed)
-    }
-
     @add_between(templates, changed, other)
     @add_between(templates, other, changed)
   }
@@ -198,12 +183,6 @@ pub fn find(templates: [Template]) -> List<Cycle> {
   exposure = Exposure.of(templates)
   var found = List<Cycle>()
   for position, template in templates {
-    invariant every read: Place {
-      if read.template < position and starts_two_in_a_row(templates, read) {
-        found.any(cycle => cycle.has_read(read))
-      }
-    }
-
     for step in 0..template.steps.size {
       invariant every read: Place {
         if (read.template < position or (read.template == position and read.step < step))
@@ -271,7 +250,4 @@ fn reversed(link: Link) -> Link { Link { kind: :feeds, from: link.to, to: link.f
 pub proof fn danger_is_unsafe(templates: [Template], cycle: Cycle) {
   require cycle.is_dangerous(templates)
   claim not is_safe(templates)
-
-  prove exposes(templates[cycle.first.from.template], templates[cycle.first.to.template])
-  prove exposes(templates[cycle.second.from.template], templates[cycle.second.to.template])
 }

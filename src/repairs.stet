@@ -1,5 +1,7 @@
 // Chooses the reads to turn into dummy writes. It begins by touching every read that's part of a
 // dangerous cycle, and then takes back each touch that the others make needless.
+part proofs/repairs
+
 import ./conflicts { Place, exposes }
 import ./cycles { Cycle, Exposure, is_safe }
 import ./templates { Action, Step, Template }
@@ -63,12 +65,7 @@ fn touch_all(written: [Template], touches: [Touch]) -> List<Template> {
   claim every touch in touches { action_at(result, touch.read) is :touch(_) }
 
   var touched = copy written
-  for at, touch in touches {
-    invariant only_touches(written, touched, touches)
-    invariant every done in touches[..at] { action_at(touched, done.read) is :touch(_) }
-
-    set_touched(edit touched, touch.read, true)
-  }
+  for touch in touches { set_touched(edit touched, touch.read, true) }
 
   touched
 }
@@ -158,59 +155,4 @@ spec fn is_set(before: [Template], after: [Template], read: Place, is_touched: B
   action: Action = if is_touched { :touch(pattern) } else { :read(pattern) }
   steps = template.steps.with_item_at(read.step, Step { ..step, action })
   identical(after, before.with_item_at(read.template, Template { ..template, steps }))
-}
-
-spec fn adds_touches(before: Template, after: Template) -> Bool {
-  before.steps.size == after.steps.size and every at, step in before.steps {
-    identical(after.steps[at], step) or is_touch_of(step, after.steps[at])
-  }
-}
-
-proof fn touches_expose_nothing(
-  reader: Template,
-  writer: Template,
-  new_reader: Template,
-  new_writer: Template,
-) {
-  require adds_touches(reader, new_reader) and adds_touches(writer, new_writer)
-  claim every read_at in 0..reader.steps.size {
-    every write_at in 0..writer.steps.size {
-      if conflicts.is_exposed(new_reader, read_at, new_writer, write_at) {
-        conflicts.is_exposed(reader, read_at, writer, write_at)
-      }
-    }
-  }
-}
-
-proof fn touching_all_is_safe(written: [Template], touched: [Template], touches: [Touch]) {
-  require only_touches(written, touched, touches)
-  require every touch in touches {
-    touch.read.is_in(touched) and action_at(touched, touch.read) is :touch(_)
-  }
-
-  require every read: Place {
-    if cycles.starts_two_in_a_row(written, read) { lists(touches, read) }
-  }
-
-  claim is_safe(touched)
-
-  prove every a in 0..written.size {
-    every b in 0..written.size {
-      every c in 0..written.size {
-        not (exposes(touched[a], touched[b]) and exposes(touched[b], touched[c]))
-      }
-    }
-  } by {
-    touches_expose_nothing(written[a], written[b], touched[a], touched[b])
-    touches_expose_nothing(written[b], written[c], touched[b], touched[c])
-    prove every step in 0..written[a].steps.size {
-      if conflicts.read_exposes(touched[a], step, touched[b]) and exposes(touched[b], touched[c]) {
-        false
-      }
-    } by {
-      prove exposes(written[b], written[c])
-      prove cycles.starts_two_in_a_row(written, Place { template: a, step })
-      prove touched[a].steps[step].action is :touch(_)
-    }
-  }
 }

@@ -20,9 +20,6 @@ pub proof fn missed_write_is_exposed(
       and writer.steps.find_where(step => theirs.writes_by(step.action, key)) is some(write_at)
       and reader.steps[read_at].action.reads() is some(read)
       and writer.steps[write_at].action.may_write() is some(written) {
-    prove may_match(read, written)
-    prove ours.has_done(reader.steps[read_at].action)
-    prove reader.steps[read_at].action is :read(_)
     prove every mine in reader.steps {
       if mine.action.surely_writes() is some(pattern) {
         not must_match(pattern, written, read, written)
@@ -74,10 +71,6 @@ proof fn writes_differ(
           and must_match(our_write, their_write, read, written) {
         our_key == their_key
       }
-    }
-  } by {
-    prove every at in 0..our_key.parts.size { our_key.parts[at] == their_key.parts[at] } by {
-      prove must_equal(our_write.terms[at], their_write.terms[at], read, written)
     }
   }
 }

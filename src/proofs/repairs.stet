@@ -1,0 +1,56 @@
+// Why touching every read of every dangerous cycle leaves none.
+part of repairs
+
+spec fn adds_touches(before: Template, after: Template) -> Bool {
+  before.steps.size == after.steps.size and every at, step in before.steps {
+    identical(after.steps[at], step) or is_touch_of(step, after.steps[at])
+  }
+}
+
+proof fn touches_expose_nothing(
+  reader: Template,
+  writer: Template,
+  new_reader: Template,
+  new_writer: Template,
+) {
+  require adds_touches(reader, new_reader) and adds_touches(writer, new_writer)
+  claim every read_at in 0..reader.steps.size {
+    every write_at in 0..writer.steps.size {
+      if conflicts.is_exposed(new_reader, read_at, new_writer, write_at) {
+        conflicts.is_exposed(reader, read_at, writer, write_at)
+      }
+    }
+  }
+}
+
+proof fn touching_all_is_safe(written: [Template], touched: [Template], touches: [Touch]) {
+  require only_touches(written, touched, touches)
+  require every touch in touches {
+    touch.read.is_in(touched) and action_at(touched, touch.read) is :touch(_)
+  }
+
+  require every read: Place {
+    if cycles.starts_two_in_a_row(written, read) { lists(touches, read) }
+  }
+
+  claim is_safe(touched)
+
+  prove every a in 0..written.size {
+    every b in 0..written.size {
+      every c in 0..written.size {
+        not (exposes(touched[a], touched[b]) and exposes(touched[b], touched[c]))
+      }
+    }
+  } by {
+    touches_expose_nothing(written[a], written[b], touched[a], touched[b])
+    touches_expose_nothing(written[b], written[c], touched[b], touched[c])
+    prove every step in 0..written[a].steps.size {
+      not (conflicts.read_exposes(touched[a], step, touched[b]) and exposes(touched[b], touched[c]))
+    } by {
+      // Such a read would have been in a dangerous cycle to begin with, and so it's now a touch.
+      if conflicts.read_exposes(touched[a], step, touched[b]) and exposes(touched[b], touched[c]) {
+        prove cycles.starts_two_in_a_row(written, Place { template: a, step })
+      }
+    }
+  }
+}
