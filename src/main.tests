@@ -124,6 +124,33 @@ test "a log that's mostly out of date is replaced by a short one" with scenarios
   })
 }
 
+test "runs that change nothing don't grow the log for ever" with scenarios {
+  with_store(() => {
+    write_file("look", "p run statement(\"ann\")\n")
+    for _ in 0..110 { expect run_command("run db bank look").exit_code == 0 }
+    expect read_file_bytes("db/log-1") is none
+    expect run_command("dump db").stdout == accounts
+  })
+}
+
+test "a run that fails has saved nothing, unless it says that it may have" with scenarios {
+  with_store(() => {
+    write_file("pay", "p run deposit(\"ann\", 1)\n")
+    passes = each(0..12)
+    scenarios.main_host().edit_disk(disk => disk.failing_changes = [passes])
+    result = run_command("run db bank pay")
+    scenarios.main_host().edit_disk(disk => disk.failing_changes = [])
+    after = run_command("dump db").stdout
+    paid = accounts.replace("70", "71")
+    if result.exit_code == 0 {
+      expect after == paid
+    } else {
+      expect result.exit_code == 3 and result.stdout == ""
+      expect after == accounts or (after == paid and result.stderr.contains("dump will show which"))
+    }
+  })
+}
+
 test "a change to any byte of a store, or a cut anywhere in it, is refused" with scenarios {
   with_store(() => {
     expect run_command("load db more").exit_code == 0

@@ -21,13 +21,16 @@ Head is Bytes { is_saved = true }
 data Entry { changes: List<Change> }
 Entry is Bytes { is_saved = true }
 
-pub type Problem = not_a_store(Text) | damaged(Text)
+pub type Problem = not_a_store(Text) | damaged(Text) | maybe_saved(io.Error)
 
 pub Problem is Shown {
   fn text(self) -> Text {
     match self {
       :not_a_store(folder) => "{folder} isn't a store"
       :damaged(file) => "{file} is damaged or missing"
+      :maybe_saved(error) => {
+        "{error.unquoted()}. Either all of the changes were saved or none, and dump will show which"
+      }
     }
   }
 }
@@ -73,7 +76,9 @@ fn recover(take folder: io.Folder, take lock: io.Lock) -> Storage {
   while at < log.size {
     entry = bytes.try_decode_at<Entry>(log, edit at) else fail damaged(folder, head.log_name())
     for change in entry.changes { records.apply(edit current, change) }
-    logged_changes += entry.changes.size
+
+    // An empty entry counts too, or runs that change nothing would grow the log for ever.
+    logged_changes += max(entry.changes.size, 1)
   }
 
   Storage { records: Frozen.of(current), folder, lock, head, logged_changes }
@@ -95,7 +100,7 @@ pub fn Storage.save(take self, changes: [Change]) {
     append(@folder, @head, Entry { changes })
   }
 
-  save_head(@folder, head)
+  save_head(@folder, head) catch error { fail Problem.maybe_saved(error) }
 
   // The changes are committed, so a failure here mustn't be reported as theirs. The next save
   // removes whatever is left.

@@ -23,6 +23,14 @@ expect_exit 0 "$PROGRAM" load db records
 expect_exit 0 "$PROGRAM" dump db
 diff records out
 
+# Twenty processes add to one counter at once, and none of their updates is lost.
+printf 'template add()\nread n = counter[]\nwrite counter[] = n ?? 0 + 1\nend\n' > templates
+printf 'p begin add()\nq run add()\np commit\n' > sessions
+for n in $(seq 20); do "$PROGRAM" run --retry db/ templates sessions > "out$n" & done
+wait
+expect_exit 0 "$PROGRAM" dump db
+expect_text out 'counter[] = 40'
+
 expect_exit 3 "$PROGRAM" dump missing
 expect_text err 'no such file or folder'
 
