@@ -19,3 +19,21 @@
    sessions that write one record, only the first to commit does so.
 6. A commit that was reported survives a crash or a power cut, and none is ever half saved. Damaged
    files are refused, and never read as other records.
+
+## Other rules that a user would notice
+- Conflicts are found at commit. Nobody waits, and a touch conflicts even on a missing record.
+- A write with a `when` can cause a conflict, but isn't counted on to prevent one.
+- Cycles are named C1, C2 and so on. Only enough are listed to show each read that's part of any.
+- Rule 1 is about sessions that commit. What a rolled-back session read or showed is printed, but
+  may fit no order.
+- "No one-at-a-time order fits" goes by which writes each read saw. It's said even if equal values
+  happen to hide the anomaly.
+- A wrong kind of value, an overflow, a division by 0 or `none` in a key rolls back only that
+  session, and the command still exits with 0. Division rounds toward 0, and `<` takes only numbers.
+- A session that's still open at the end of the file is rolled back. The later lines of a call that
+  has been rolled back do nothing. A session's second call is shown as `name.2`.
+- A mistake anywhere in an input file stops the command before it changes anything.
+- A text can't hold control characters, and an expression can nest about 120 levels deep.
+- Commands on one store take turns, so only the sessions of one file overlap.
+- If the disk fails at the moment of committing, the message says that the changes may have been
+  saved. A kill, or a closed output pipe, can also come after they were.
