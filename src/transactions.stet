@@ -104,6 +104,16 @@ fn Transaction.perform(edit self, action: Action, store: Store) -> Effect? fails
     }
   }
 
+  // No read of the snapshot goes unrecorded, since the guarantee is only about those that are.
+  claim every key: Key {
+    if (old @reads).has(key) { @reads.has(key) }
+  }
+
+  claim if succeeds and action.reads() is some(pattern) {
+    key = pattern.key(old @variables)
+    @reads.has(key) or @puts(key)
+  }
+
   // Only a `write` puts a value, and nothing else changes one that has been put.
   claim if succeeds {
     every key: Key {
