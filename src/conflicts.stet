@@ -6,6 +6,7 @@ import ./expressions { Term }
 import ./records { Key, Value }
 import ./templates { Pattern, Template }
 import ./transactions { Transaction }
+import ./unification
 
 // A step of a template, by their positions.
 pub data Place { template: Size, step: Size }
@@ -43,12 +44,16 @@ pub spec fn read_exposes(reader: Template, read_at: Int, writer: Template) -> Bo
 
 // Whether some run of each could give these patterns the same key.
 pub fn may_match(a: Pattern, b: Pattern) -> Bool {
-  if a.table_name != b.table_name or a.terms.size != b.terms.size { return false }
-  for at, term in a.terms {
-    if term is :literal(_) and b.terms[at] is :literal(_) and term != b.terms[at] { return false }
+  claim result
+    == (a.table_name == b.table_name and any parts: List<Value> {
+      unification.allows(a.terms, parts) and unification.allows(b.terms, parts)
+    })
+
+  proof if unification.unify(a.terms, b.terms) is not none {
+    unification.unified_terms_share_a_key(a.terms, b.terms)
   }
 
-  true
+  a.table_name == b.table_name and unification.unify(a.terms, b.terms) is not none
 }
 
 // Whether a term of one run must equal a term of another, given that the first's `read` and the

@@ -1,4 +1,5 @@
 import ./helpers { templates_of }
+import ./real_keys
 
 // The kind of link from the first step of one body to the first step of the other.
 fn first_link(start: Str, end: Str) -> Kind? {
@@ -22,6 +23,14 @@ test "other tables, other lengths of key and other constants are other records" 
   expect first_link("read v = x[a]", "write x[a, b] = 1") is none
   expect first_link("read v = x[a, 1]", "write x[a, 2] = 1") is none
   expect first_link("read v = x[1]", `write x["1"] = 1`) is none
+}
+
+test "a variable that's repeated in a key can't be two different constants" {
+  expect first_link("read v = x[a, a]", "write x[1, 2] = 1") is none
+  expect first_link("write x[1, 2] = 1", "read v = x[a, a]") is none
+  expect first_link("read v = x[a, a, 1]", "write x[2, b, b] = 1") is none
+  expect first_link("read v = x[a, a, 1]", "write x[1, b, b] = 1") == :exposed
+  expect first_link("read v = x[a, 1]", "write x[2, a] = 1") == :exposed
 }
 
 test "a read is covered by a sure write or touch of the same record" {
@@ -54,4 +63,20 @@ test "all the links between two templates are listed" {
   expect links(both, 0, 1).map(link => (link.from.step, link.kind, link.to.step))
     == [(0, Kind.exposed, 1), (1, Kind.feeds, 0)]
   expect links(both, 0, 0).map(link => link.kind) == [Kind.collides]
+}
+
+const terms: List<Term> = [:variable(0), :variable(1), :literal(:number(0)), :literal(:number(1))]
+
+// Every pattern of this size in one table.
+fn all_patterns(size: Int) -> List<Pattern> {
+  if size == 0 { return [Pattern { table_name: "x", terms: [] }] }
+  all_patterns(size - 1)
+    .flat_map(start => terms.map(term => Pattern { ..start, terms: start.terms + [term] }))
+}
+
+test "two patterns may match just if some real key fits both" {
+  patterns = all_patterns(each(0..=3))
+  for a in patterns {
+    for b in patterns { expect may_match(a, b) == real_keys.can_share(a, b) }
+  }
 }

@@ -1,0 +1,46 @@
+// A model of conflicts that tries real keys, and shares no code with the analysis. It suits
+// patterns whose constants are 0 and 1.
+import ./records { Key, Value }
+import ./templates { Pattern }
+
+// Enough keys to stand for all: each part is a constant, an earlier part or a new value.
+fn keys_like(pattern: Pattern) -> List<Key> {
+  var keys: List<Key> = [Key { table_name: pattern.table_name, parts: [] }]
+  for at in 0..pattern.terms.size {
+    values = List.filled_by(3 + at, number => Value.number(number))
+    keys = keys.flat_map(key => values.map(value => Key { ..key, parts: key.parts + [value] }))
+  }
+
+  keys
+}
+
+// The values of a run's variables. One that isn't listed has a value that's used nowhere else.
+type Run { name: Text, values: Map<Size, Value> = Map() }
+
+fn Run.key(self, pattern: Pattern) -> Key {
+  parts = pattern.terms.map(term => match term {
+    :literal(value) => value
+    :variable(number) => @values.get(number) else :text("{@name} {number}")
+  })
+
+  Key { table_name: pattern.table_name, parts }
+}
+
+// A run in which the pattern names this key, if there can be one.
+fn run_naming(name: Str, pattern: Pattern, key: Key) -> Run? {
+  var run = Run { name }
+  for at, term in pattern.terms {
+    if term is :variable(number) { run.values[number] = try key.parts.get(at) }
+  }
+
+  if run.key(pattern) == key { run } else { none }
+}
+
+// Each pair of runs in which the two patterns name one record.
+fn meetings(ours: Pattern, theirs: Pattern) -> List<(Run, Run)> {
+  keys_like(ours).filter_map(key => {
+    (try run_naming("our", ours, key), try run_naming("their", theirs, key))
+  })
+}
+
+pub fn can_share(ours: Pattern, theirs: Pattern) -> Bool { not meetings(ours, theirs).is_empty() }
