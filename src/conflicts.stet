@@ -42,6 +42,15 @@ pub spec fn read_exposes(reader: Template, read_at: Int, writer: Template) -> Bo
     and any write_at in 0..writer.steps.size { is_exposed(reader, read_at, writer, write_at) }
 }
 
+// Two runs, in which our `read` and their `written` name the same record. `common` says what that
+// requires of each part of its key.
+type Meeting { read: read Pattern, written: read Pattern, common: List<Term> }
+
+fn Meeting.of(read: Pattern, written: Pattern) -> Meeting? {
+  if read.table_name != written.table_name { return none }
+  Meeting { read, written, common: try unification.unify(read.terms, written.terms) }
+}
+
 // Whether some run of each could give these patterns the same key.
 pub fn may_match(a: Pattern, b: Pattern) -> Bool {
   claim result
@@ -53,40 +62,35 @@ pub fn may_match(a: Pattern, b: Pattern) -> Bool {
     unification.unified_terms_share_a_key(a.terms, b.terms)
   }
 
-  a.table_name == b.table_name and unification.unify(a.terms, b.terms) is not none
+  Meeting.of(a, b) is not none
 }
 
-// Whether a term of one run must equal a term of another, given that the first's `read` and the
-// second's `written` have the same key.
-fn must_equal(ours: Term, theirs: Term, read: Pattern, written: Pattern) -> Bool {
-  if ours is :literal(_) and ours == theirs { return true }
-  for at, term in read.terms {
-    if term == ours and written.terms.get(at) == theirs { return true }
-  }
-
-  false
+// What a term of the run that has this pattern must be, or none if it could be anything.
+fn Meeting.fixes(self, term: Term, pattern: Pattern) -> read Term? {
+  if term is :literal(_) { term } else { @common.get(try pattern.terms.find(term)) }
 }
 
-// The same, for whole patterns.
-fn must_match(ours: Pattern, theirs: Pattern, read: Pattern, written: Pattern) -> Bool {
+// Whether a pattern of our run must name the same record as one of theirs.
+fn Meeting.must_match(self, ours: Pattern, theirs: Pattern) -> Bool {
   if ours.table_name != theirs.table_name or ours.terms.size != theirs.terms.size { return false }
   for at, term in ours.terms {
-    if not must_equal(term, theirs.terms[at], read, written) { return false }
+    fixed = @fixes(term, @read) else return false
+    if @fixes(theirs.terms[at], @written) != fixed { return false }
   }
 
   true
 }
 
-// Whether two runs that commit have to write a common record, if one reads the record that the
-// other writes. That write counts even if it has a condition, since it's the cause of the conflict.
-fn is_covered(reader: Template, read: Pattern, writer: Template, written: Pattern) -> Bool {
+// Whether the two runs have to write a common record, if they commit. `written` counts even if its
+// write has a condition, since it's the cause of the conflict.
+fn Meeting.is_covered(self, reader: Template, writer: Template) -> Bool {
   reader.steps.any(our_step => {
     ours = our_step.action.surely_writes() else return false
 
     // Nothing can be matched with any other variable, and a long template is slow without this.
-    if not ours.terms.all(term => term is :literal(_) or read.terms.has(term)) { return false }
-    must_match(ours, written, read, written) or writer.steps.any(their_step => {
-      their_step.action.surely_writes() is some(theirs) and must_match(ours, theirs, read, written)
+    if not ours.terms.all(term => term is :literal(_) or @read.terms.has(term)) { return false }
+    @must_match(ours, @written) or writer.steps.any(their_step => {
+      their_step.action.surely_writes() is some(theirs) and @must_match(ours, theirs)
     })
   })
 }
@@ -97,7 +101,7 @@ pub fn is_exposed(reader: Template, read_at: Size, writer: Template, write_at: S
 
   :read(read) = reader.steps[read_at].action else return false
   written = writer.steps[write_at].action.may_write() else return false
-  may_match(read, written) and not is_covered(reader, read, writer, written)
+  Meeting.of(read, written) is some(meeting) and not meeting.is_covered(reader, writer)
 }
 
 // A touch only counts as a read here. It changes no value, so nobody depends on its write.

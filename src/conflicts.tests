@@ -1,5 +1,7 @@
+import ./expressions { Expression }
 import ./helpers { templates_of }
 import ./real_keys
+import ./templates { Action, Step }
 
 // The kind of link from the first step of one body to the first step of the other.
 fn first_link(start: Str, end: Str) -> Kind? {
@@ -54,6 +56,15 @@ test "a read is covered by another record that both are sure to write" {
     == :exposed
 }
 
+test "a read is covered by what follows from the two keys being equal" {
+  expect first_link("read v = x[a, 1]; write y[a] = 1", "write x[b, b] = 1; write y[1] = 1")
+    == :covered
+  expect first_link("read v = x[a, 1]; write y[a] = 1", "write x[b, b] = 1; write y[2] = 1")
+    == :exposed
+  expect first_link("read v = x[1, b]; write y[b] = 1", "write x[a, 1] = 1; write y[a] = 1")
+    == :covered
+}
+
 test "a variable of one run has nothing to do with its namesake in another" {
   expect first_link("read v = x[a]; write y[b] = 1", "write x[a] = 1; write y[b] = 1") == :exposed
 }
@@ -78,5 +89,30 @@ test "two patterns may match just if some real key fits both" {
   patterns = all_patterns(each(0..=3))
   for a in patterns {
     for b in patterns { expect may_match(a, b) == real_keys.can_share(a, b) }
+  }
+}
+
+fn template_with(actions: [Action]) -> Template {
+  steps = actions.map(action => Step { line: 0, action })
+  Template { name: "t", parameter_count: 2, variable_names: ["a", "b"], steps }
+}
+
+fn write_to(pattern: Pattern, is_sure: Bool = true) -> Action {
+  value = Expression.term(:variable(0))
+  :write(pattern, value, if is_sure { none } else { value })
+}
+
+// Each template's second step may cover the link between their first steps.
+test "a link is exposed just if real keys let both runs commit" {
+  pairs = all_patterns(2)
+  (read, is_sure) = (each(pairs), each(true, false))
+  for written in pairs {
+    for ours in all_patterns(1) + pairs {
+      for theirs in all_patterns(1) {
+        reader = template_with([:read(read), write_to(ours)])
+        writer = template_with([write_to(written, is_sure), :touch(theirs)])
+        expect is_exposed(reader, 0, writer, 0) == real_keys.can_miss(reader, 0, writer, 0)
+      }
+    }
   }
 }

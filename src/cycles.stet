@@ -242,6 +242,8 @@ fn closed(templates: [Template], first: Link, second: Link) -> Cycle {
     return Cycle { first, second, way_back: [direct] }
   }
 
+  proof conflicts.exposed_link_feeds_back(templates, first)
+  proof conflicts.exposed_link_feeds_back(templates, second)
   Cycle { first, second, way_back: [reversed(second), reversed(first)] }
 }
 

@@ -1,7 +1,7 @@
 // A model of conflicts that tries real keys, and shares no code with the analysis. It suits
 // patterns whose constants are 0 and 1.
 import ./records { Key, Value }
-import ./templates { Pattern }
+import ./templates { Pattern, Template }
 
 // Enough keys to stand for all: each part is a constant, an earlier part or a new value.
 fn keys_like(pattern: Pattern) -> List<Key> {
@@ -44,3 +44,22 @@ fn meetings(ours: Pattern, theirs: Pattern) -> List<(Run, Run)> {
 }
 
 pub fn can_share(ours: Pattern, theirs: Pattern) -> Bool { not meetings(ours, theirs).is_empty() }
+
+// The fewest records that a run which commits can have written or touched.
+fn Run.fewest_writes(self, template: Template) -> List<Key> {
+  template.steps.filter_map(step => match step.action {
+    :touch(pattern) | :write(pattern, _, none) => @key(pattern)
+    else => none
+  })
+}
+
+// Whether one run can read at this step what another writes at that one, with no record that both
+// write.
+pub fn can_miss(reader: Template, read_at: Size, writer: Template, write_at: Size) -> Bool {
+  :read(read) = reader.steps[read_at].action else return false
+  :write(written, _, _) = writer.steps[write_at].action else return false
+  meetings(read, written).any(((ours, theirs)) => {
+    their_writes = theirs.fewest_writes(writer) + [theirs.key(written)]
+    not ours.fewest_writes(reader).any(key => their_writes.has(key))
+  })
+}

@@ -20,13 +20,14 @@ pub proof fn missed_write_is_exposed(
       and writer.steps.find_where(step => theirs.writes_by(step.action, key)) is some(write_at)
       and reader.steps[read_at].action.reads() is some(read)
       and writer.steps[write_at].action.may_write() is some(written) {
+    prove unification.allows(read.terms, key.parts) and unification.allows(written.terms, key.parts)
+    meeting = Meeting.of(read, written) else return
+    prove unification.allows(meeting.common, key.parts)
     prove every mine in reader.steps {
-      if mine.action.surely_writes() is some(pattern) {
-        not must_match(pattern, written, read, written)
-      }
+      if mine.action.surely_writes() is some(pattern) { not meeting.must_match(pattern, written) }
     } by {
       if mine.action.surely_writes() is some(pattern) {
-        writes_differ(ours, theirs, key, pattern, written, read, written)
+        writes_differ(ours, theirs, key, pattern, written, meeting)
       }
     }
 
@@ -34,17 +35,17 @@ pub proof fn missed_write_is_exposed(
       every other in writer.steps {
         if mine.action.surely_writes() is some(pattern)
             and other.action.surely_writes() is some(their_pattern) {
-          not must_match(pattern, their_pattern, read, written)
+          not meeting.must_match(pattern, their_pattern)
         }
       }
     } by {
       if mine.action.surely_writes() is some(pattern)
           and other.action.surely_writes() is some(their_pattern) {
-        writes_differ(ours, theirs, key, pattern, their_pattern, read, written)
+        writes_differ(ours, theirs, key, pattern, their_pattern, meeting)
       }
     }
 
-    prove not is_covered(reader, read, writer, written)
+    prove not meeting.is_covered(reader, writer)
     prove is_exposed(reader, read_at, writer, write_at)
   }
 }
@@ -55,22 +56,34 @@ proof fn writes_differ(
   key: Key,
   our_write: Pattern,
   their_write: Pattern,
-  read: Pattern,
-  written: Pattern,
+  meeting: Meeting,
 ) {
-  require read.names(key, ours.variables) and written.names(key, theirs.variables)
+  require meeting.read.names(key, ours.variables) and meeting.written.names(key, theirs.variables)
+  require unification.allows(meeting.common, key.parts)
   require any our_key, _ in ours.writes { our_write.names(our_key, ours.variables) }
   require any their_key, _ in theirs.writes { their_write.names(their_key, theirs.variables) }
   require every common: Key { not (ours.writes.has(common) and theirs.writes.has(common)) }
-  claim not must_match(our_write, their_write, read, written)
+  claim not meeting.must_match(our_write, their_write)
 
   prove every our_key: Key {
     every their_key: Key {
       if our_write.names(our_key, ours.variables)
           and their_write.names(their_key, theirs.variables)
-          and must_match(our_write, their_write, read, written) {
+          and meeting.must_match(our_write, their_write) {
         our_key == their_key
       }
     }
+  }
+}
+
+// What one template can overwrite, a later run of the other can read.
+pub proof fn exposed_link_feeds_back(templates: [Template], link: Link) {
+  require link.is_in(templates) and link.kind is :exposed
+  claim kind_of_link(templates, link.to, link.from) == :feeds
+
+  if templates[link.from.template].steps[link.from.step].action is :read(read)
+      and templates[link.to.template].steps[link.to.step].action is :write(written, _, _) {
+    prove may_match(read, written)
+    prove may_match(written, read)
   }
 }
