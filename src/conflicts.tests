@@ -35,6 +35,11 @@ test "a variable that's repeated in a key can't be two different constants" {
   expect first_link("read v = x[a, 1]", "write x[2, a] = 1") == :exposed
 }
 
+test "a key with none in it is no record's, so it has no links" {
+  expect first_link("read v = x[a]", "write x[none] = 1 when b") is none
+  expect first_link("read v = x[none]", "write x[none] = 1") is none
+}
+
 test "a read is covered by a sure write or touch of the same record" {
   expect first_link("read v = x[a]; write x[a] = 1", "write x[b] = 1") == :covered
   expect first_link("read v = x[a]; write x[a] = 1", "write x[b] = 1 when b") == :covered
@@ -76,7 +81,13 @@ test "all the links between two templates are listed" {
   expect links(both, 0, 0).map(link => link.kind) == [Kind.collides]
 }
 
-const terms: List<Term> = [:variable(0), :variable(1), :literal(:number(0)), :literal(:number(1))]
+const terms: List<Term> = [
+  :variable(0),
+  :variable(1),
+  :literal(:number(0)),
+  :literal(:number(1)),
+  :literal(:absent),
+]
 
 // Every pattern of this size in one table.
 fn all_patterns(size: Int) -> List<Pattern> {

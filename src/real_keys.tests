@@ -1,5 +1,5 @@
 // A model of conflicts that tries real keys, and shares no code with the analysis. It suits
-// patterns whose constants are 0 and 1.
+// patterns whose constants are 0, 1 and none.
 import ./records { Key, Value }
 import ./templates { Pattern, Template }
 

@@ -56,11 +56,13 @@ pub spec fn Transaction.follows(self, template: Template) -> Bool {
 }
 
 pub spec fn Transaction.reads_by(self, action: Action, key: Key) -> Bool {
-  action.reads() is some(pattern) and pattern.names(key, @variables)
+  action.reads() is some(pattern) and pattern.names(key, @variables) and not key.parts.has(:absent)
 }
 
 pub spec fn Transaction.writes_by(self, action: Action, key: Key) -> Bool {
-  action.may_write() is some(pattern) and pattern.names(key, @variables)
+  action.may_write() is some(pattern)
+    and pattern.names(key, @variables)
+    and not key.parts.has(:absent)
 }
 
 pub spec fn Transaction.has_done(self, action: Action) -> Bool {

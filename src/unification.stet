@@ -3,9 +3,11 @@
 import ./expressions { Term }
 import ./records { Value }
 
-// Whether some values of the variables turn these terms into these parts of a key.
+// Whether some values of the variables turn these terms into these parts of a key. No key has
+// `none` in it, since a session that tries to use one is rolled back.
 pub spec fn allows(terms: [Term], parts: [Value]) -> Bool {
   parts.size == terms.size
+    and not parts.has(:absent)
     and (every at, term in terms {
       if term is :literal(value) { parts[at] == value }
     })
@@ -34,6 +36,7 @@ pub spec fn is_case_of(narrow: [Term], wide: [Term]) -> Bool {
 // position in the key.
 pub fn unify(first: [Term], second: [Term]) -> List<Term>? {
   claim if result is some(common) { is_case_of(common, first) and is_case_of(common, second) }
+  claim if result is some(common) { not common.has(:literal(:absent)) }
   claim every parts: List<Value> {
     if allows(first, parts) and allows(second, parts) {
       result is some(common) and allows(common, parts)
@@ -41,6 +44,7 @@ pub fn unify(first: [Term], second: [Term]) -> List<Term>? {
   }
 
   if first.size != second.size { return none }
+  if first.has(:literal(:absent)) or second.has(:literal(:absent)) { return none }
   var common = List.filled_by(first.size, at => Term.variable(at))
   if restrict(edit common, first) and restrict(edit common, second) { common } else { none }
 }
@@ -50,12 +54,14 @@ fn restrict(edit common: List<Term>, terms: [Term]) -> Bool {
   proved require common.size == terms.size
   claim is_case_of(common, old common)
   claim if result { is_case_of(common, terms) }
+  claim every term in common { (old common).has(term) or terms.has(term) }
   claim every parts: List<Value> {
     if allows(old common, parts) and allows(terms, parts) { result and allows(common, parts) }
   }
 
   for at in 0..terms.size {
     invariant is_case_of(common, old common)
+    invariant every term in common { (old common).has(term) or terms.has(term) }
     invariant every i in 0..at { common[i] == wanted_at(common, terms, i) }
     invariant every parts: List<Value> {
       if allows(old common, parts) and allows(terms, parts) { allows(common, parts) }
