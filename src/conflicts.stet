@@ -1,6 +1,6 @@
 // The graph of possible conflicts between templates, after Fekete and others, "Making Snapshot
 // Isolation Serializable" (2005). A link from a template to itself is between two runs of it.
-part proofs/conflicts
+part proofs/conflicts, proofs/real_links
 
 import ./expressions { Term }
 import ./records { Key, Value }

@@ -36,7 +36,15 @@ pub spec fn is_case_of(narrow: [Term], wide: [Term]) -> Bool {
 // position in the key.
 pub fn unify(first: [Term], second: [Term]) -> List<Term>? {
   claim if result is some(common) { is_case_of(common, first) and is_case_of(common, second) }
-  claim if result is some(common) { not common.has(:literal(:absent)) }
+  claim if result is some(common) {
+    every term in common {
+      match term {
+        :literal(value) => value is not :absent and (first.has(term) or second.has(term))
+        :variable(position) => position < common.size
+      }
+    }
+  }
+
   claim every parts: List<Value> {
     if allows(first, parts) and allows(second, parts) {
       result is some(common) and allows(common, parts)

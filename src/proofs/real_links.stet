@@ -1,0 +1,174 @@
+// Why the graph calls no link exposed unless real keys make it so. The proof builds two runs whose
+// variables differ wherever they can, and finds that those have no write in common.
+part of conflicts
+
+// With these values of their variables, one run reads the record that the other writes, and there's
+// no record that both have to write.
+pub spec fn can_miss(
+  reader: Template,
+  read: Pattern,
+  ours: [Value],
+  writer: Template,
+  written: Pattern,
+  theirs: [Value],
+) -> Bool {
+  (any key: Key {
+    read.names(key, ours) and written.names(key, theirs) and not key.parts.has(:absent)
+  })
+    and every key: Key {
+      not must_write(reader, ours, key)
+        or not (written.names(key, theirs) or must_write(writer, theirs, key))
+    }
+}
+
+spec fn must_write(template: Template, variables: [Value], key: Key) -> Bool {
+  any step in template.steps {
+    step.action.surely_writes() is some(pattern) and pattern.names(key, variables)
+  }
+}
+
+// Whether these are different values that no key of the template has as a constant, and there are
+// three for each variable and for each part of a key. There are always such values to be had.
+pub spec fn are_spare(values: [Value], template: Template) -> Bool {
+  not values.has(:absent)
+    and (every i in 0..values.size {
+      every j in 0..values.size { i == j or values[i] != values[j] }
+    })
+    and every step in template.steps {
+      (step.action.reads() is not some(read) or leaves_spare(read, values))
+        and (step.action.may_write() is not some(written) or leaves_spare(written, values))
+    }
+}
+
+spec fn leaves_spare(pattern: Pattern, values: [Value]) -> Bool {
+  pattern.terms.size <= values.size / 3 and every term in pattern.terms {
+    match term {
+      :literal(value) => not values.has(value)
+      :variable(number) => number < values.size / 3
+    }
+  }
+}
+
+pub proof fn exposed_link_is_real(
+  reader: Template,
+  read_at: Size,
+  writer: Template,
+  write_at: Size,
+  spare: List<Value>,
+) {
+  require read_at < reader.steps.size and write_at < writer.steps.size
+  require is_exposed(reader, read_at, writer, write_at)
+  require are_spare(spare, reader) and are_spare(spare, writer)
+  claim reader.steps[read_at].action is :read(read)
+    and writer.steps[write_at].action is :write(written, _, _)
+    and any ours: List<Value> {
+      any theirs: List<Value> { can_miss(reader, read, ours, writer, written, theirs) }
+    }
+
+  :read(read) = reader.steps[read_at].action else return
+  :write(written, _, _) = writer.steps[write_at].action else return
+  meeting = Meeting.of(read, written) else return
+  prove leaves_spare(read, spare) and leaves_spare(written, spare)
+  prove meeting.can_use(spare)
+  ours = meeting.variables(read, spare, 1)
+  theirs = meeting.variables(written, spare, 2)
+  key = Key {
+    table_name: read.table_name,
+    parts: meeting.common.map(term => value_of(term, spare)),
+  }
+
+  names_the_common_key(meeting, read, spare, 1, key)
+  names_the_common_key(meeting, written, spare, 2, key)
+  prove not key.parts.has(:absent)
+  prove every mine in reader.steps {
+    every shared: Key {
+      if mine.action.surely_writes() is some(pattern) and pattern.names(shared, ours) {
+        not written.names(shared, theirs) and not must_write(writer, theirs, shared)
+      }
+    }
+  } by {
+    if mine.action.surely_writes() is some(pattern) and pattern.names(shared, ours) {
+      prove leaves_spare(pattern, spare)
+      match_is_forced(meeting, spare, pattern, written, shared)
+      prove every other in writer.steps {
+        if other.action.surely_writes() is some(their_pattern) {
+          not their_pattern.names(shared, theirs)
+        }
+      } by {
+        if other.action.surely_writes() is some(their_pattern) {
+          prove leaves_spare(their_pattern, spare)
+          match_is_forced(meeting, spare, pattern, their_pattern, shared)
+        }
+      }
+    }
+  }
+
+  prove can_miss(reader, read, ours, writer, written, theirs)
+}
+
+// Each constant of `common` isn't a spare value, and each variable has one of its own.
+spec fn Meeting.can_use(self, spare: [Value]) -> Bool {
+  leaves_spare(Pattern { table_name: "", terms: @common }, spare)
+    and @common.size == @read.terms.size
+    and @common.size == @written.terms.size
+    and every i in 0..spare.size {
+      every j in 0..spare.size { i == j or spare[i] != spare[j] }
+    }
+}
+
+// The common key takes the first of each three spare values.
+spec fn value_of(term: Term, spare: [Value]) -> Value {
+  match term {
+    :literal(value) => value
+    :variable(position) => spare.get(3 * position) else :absent
+  }
+}
+
+// The variables of the run that has this pattern. Those that aren't in it take the second of each
+// three spare values in our run, and the third in theirs.
+spec fn Meeting.variables(self, pattern: Pattern, spare: List<Value>, offset: Int) -> [Value] {
+  range_list(0, spare.size / 3).map(number => @variable(pattern, spare, offset, number))
+}
+
+spec fn Meeting.variable(
+  self,
+  pattern: Pattern,
+  spare: [Value],
+  offset: Int,
+  number: Int,
+) -> Value {
+  fixed = @fixes(:variable(Size.of(number) else 0), pattern) else {
+    return spare.get(3 * number + offset) else :absent
+  }
+
+  value_of(fixed, spare)
+}
+
+proof fn names_the_common_key(
+  meeting: Meeting,
+  pattern: Pattern,
+  spare: List<Value>,
+  offset: Int,
+  key: Key,
+) {
+  require leaves_spare(pattern, spare) and unification.is_case_of(meeting.common, pattern.terms)
+  require key.table_name == pattern.table_name
+  require key.parts == meeting.common.map(term => value_of(term, spare))
+  claim pattern.names(key, meeting.variables(pattern, spare, offset))
+}
+
+// If even these runs give two patterns the same key, any would.
+proof fn match_is_forced(
+  meeting: Meeting,
+  spare: List<Value>,
+  ours: Pattern,
+  theirs: Pattern,
+  key: Key,
+) {
+  require meeting.can_use(spare) and leaves_spare(ours, spare) and leaves_spare(theirs, spare)
+  require ours.names(key, meeting.variables(meeting.read, spare, 1))
+  claim if theirs.names(key, meeting.variables(meeting.written, spare, 2)) {
+    meeting.must_match(ours, theirs)
+      and every term in ours.terms { term is :literal(_) or meeting.read.terms.has(term) }
+  }
+}
