@@ -1,3 +1,4 @@
+import random
 import ./records { Records }
 import ./templates { Template }
 
@@ -27,12 +28,37 @@ pub table KeyText | text: Str {
   latest          | "latest"
   pair            | "a, b"
   fixed_pair      | "b, 1"
+  twice           | "a, a"
+  twice_latest    | "latest, latest"
+  swapped         | "b, a"
+  constants       | "0, 1"
+  same_constants  | "1, 1"
 }
 
 pub type Verb = read | also_read | touch | write | write_if_even | remove_if_even | require_odd
 pub data StepSketch { verb: Verb, table_name: TableName, key: KeyText }
 pub type Sketch = List<StepSketch> where it.size <= 5
 pub type Sketches = List<Sketch> where it.size <= 4
+
+// A set draws its keys from one of these. With all of them at once, it would seldom conflict.
+pub const key_families: List<List<KeyText>> = [
+  [:a, :b, :one, :latest, :pair, :fixed_pair],
+  [:pair, :fixed_pair, :twice, :twice_latest, :swapped, :constants, :same_constants],
+]
+
+pub fn random_sketches(edit rng: random.Rng, most: Int, keys: [KeyText]) -> List<Sketch> {
+  List.filled_by(1 + rng.below(most), _ => random_sketch(edit rng, keys))
+}
+
+fn random_sketch(edit rng: random.Rng, keys: [KeyText]) -> Sketch {
+  steps = List.filled_by(1 + rng.below(5), _ => StepSketch {
+    verb: Verb.all[rng.below(Verb.all.size)],
+    table_name: TableName.all[rng.below(TableName.all.size)],
+    key: keys[rng.below(keys.size)],
+  })
+
+  steps
+}
 
 // Each template shows all that it reads, and what it writes depends on that, so a stale read is
 // almost always noticed.

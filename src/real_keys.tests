@@ -63,3 +63,34 @@ pub fn can_miss(reader: Template, read_at: Size, writer: Template, write_at: Siz
     not ours.fewest_writes(reader).any(key => their_writes.has(key))
   })
 }
+
+fn read_can_miss(reader: Template, read_at: Size, writer: Template) -> Bool {
+  for write_at in 0..writer.steps.size {
+    if can_miss(reader, read_at, writer, write_at) { return true }
+  }
+
+  false
+}
+
+fn any_read_can_miss(reader: Template, writer: Template) -> Bool {
+  for read_at in 0..reader.steps.size {
+    if read_can_miss(reader, read_at, writer) { return true }
+  }
+
+  false
+}
+
+// Whether the read starts an exposed link that's in a row with another, before or after it.
+pub fn is_dangerous_read(set: [Template], reader: Template, read_at: Size) -> Bool {
+  set.any(writer => {
+    read_can_miss(reader, read_at, writer)
+      and set.any(other => any_read_can_miss(writer, other) or any_read_can_miss(other, reader))
+  })
+}
+
+pub fn is_dangerous(set: [Template]) -> Bool {
+  set.any(middle => {
+    set.any(first => any_read_can_miss(first, middle))
+      and set.any(last => any_read_can_miss(middle, last))
+  })
+}

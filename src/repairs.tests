@@ -1,20 +1,10 @@
+import random
 import ./findings
-import ./helpers { Sketches, bank, sketched_source, templates_of }
+import ./helpers { Sketch, Sketches, bank, sketched_source, templates_of }
+import ./real_keys { is_dangerous }
 
 fn touched(written: [Template]) -> List<Text> {
   repair(written).touches.map(touch => "{written[touch.read.template].name}:{touch.read.step}")
-}
-
-// Looks at every pair of links, as the spec describes.
-fn is_dangerous(set: [Template]) -> Bool {
-  var exposed = List<conflicts.Link>()
-  for start in 0..set.size {
-    for end in 0..set.size {
-      exposed.append(conflicts.links(set, start, end).filter(link => link.kind is :exposed))
-    }
-  }
-
-  exposed.any(first => exposed.any(second => first.to.template == second.from.template))
 }
 
 test "one touch makes the bank safe, since both withdrawals then write checking" {
@@ -33,7 +23,24 @@ test "a touch that covers a second read makes touching that one needless" {
   expect touched(templates_of([copier, others[0], others[1]])).size == 1
 }
 
-test "a repair is safe, needed and justified" (sketches: Sketches) {
+test "templates are left alone if no real keys complete a link of their cycle" {
+  bodies = each(
+    ["read v = x[a, a]; write y[a] = v", "read v = y[a]; write x[1, 2] = v"],
+    ["read v = x[a, 1]; write y[a] = v", "write x[b, b] = 1; write y[1] = 1"],
+    ["read v = x[a]; write y[a] = v", "read v = y[a]; write x[none] = v when b"],
+  )
+
+  expect touched(templates_of(bodies + ["read v = y[a]"])) == []
+}
+
+// No one run of the middle template has both links, since its `a` would have to be 1 and 2.
+test "each link of a cycle is judged by itself" {
+  bodies = ["read v = x[1]", "read v = y[a]; write x[a] = v", "write y[2] = 1"]
+  expect touched(templates_of(bodies)) == ["t1:0"]
+}
+
+// What's dangerous is decided by trying real keys. Returns the number of touches.
+fn check_repair(sketches: [Sketch]) -> Int {
   source = sketched_source(sketches)
   written = templates.parse(source)
   plan = repair(written)
@@ -53,6 +60,13 @@ test "a repair is safe, needed and justified" (sketches: Sketches) {
 
   expect restored == written
 
+  for position, template in written {
+    for step in 0..template.steps.size {
+      expect plan.cycles.any(cycle => cycle.has_read(Place { template: position, step }))
+        == real_keys.is_dangerous_read(written, template, step)
+    }
+  }
+
   for cycle in plan.cycles {
     links = cycle.links()
     expect links[0].kind is :exposed and links[1].kind is :exposed
@@ -65,4 +79,16 @@ test "a repair is safe, needed and justified" (sketches: Sketches) {
   printed = templates.parse(findings.repaired_source(source, plan))
   expect printed.map(template => template.steps.map(step => step.action))
     == plan.templates.map(template => template.steps.map(step => step.action))
+  plan.touches.size
+}
+
+test "a repair is safe, needed and justified" (sketches: Sketches) { _ = check_repair(sketches) }
+
+test "that holds on many sets, of which some need no touch and some need several" {
+  set_time_limit(120s)
+  keys = each(helpers.key_families)
+  var rng = random.new(1)
+  touches = List.filled_by(2000, _ => check_repair(helpers.random_sketches(edit rng, 4, keys)))
+
+  expect touches.count(count => count == 0) >= 100 and touches.count(count => count > 1) >= 100
 }

@@ -2,7 +2,7 @@
 // some one-at-a-time order of the templates as they were written. The model tries every order, on
 // a plain Map with no snapshots, and knows nothing of links or cycles.
 import random
-import ./helpers { KeyText, Sketch, Sketches, StepSketch, TableName, Verb, records_of }
+import ./helpers { Sketch, Sketches, random_sketches, records_of }
 import ./records { Key, Records, Value }
 import ./repairs
 import ./schedules { Call, Event, Schedule }
@@ -123,21 +123,12 @@ test "repaired templates always match a one-at-a-time order" (sketches: Sketches
   if sketches.size > 0 { _ = try_schedules(sketches, edit rng, 5) }
 }
 
-fn random_sketch(edit rng: random.Rng) -> Sketch {
-  steps = List.filled_by(1 + rng.below(5), _ => StepSketch {
-    verb: Verb.all[rng.below(Verb.all.size)],
-    table_name: TableName.all[rng.below(TableName.all.size)],
-    key: KeyText.all[rng.below(KeyText.all.size)],
-  })
-
-  steps
-}
-
 test "that holds on schedules that often go wrong without the repairs" {
   set_time_limit(120s)
+  keys = each(helpers.key_families)
   var rng = random.new(1), anomalies = 0
   for _ in 0..5000 {
-    sketches = List.filled_by(1 + rng.below(3), _ => random_sketch(edit rng))
+    sketches = random_sketches(edit rng, 3, keys)
     anomalies += try_schedules(sketches, edit rng, 15)
   }
 
