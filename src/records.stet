@@ -42,6 +42,11 @@ pub fn listed(values: [Value]) -> Text { values.map(value => value.text()).join(
 pub fn value_in(records: Records, key: Key) -> Value { records.get(key) else :absent }
 
 pub fn apply(edit records: Records, change: Change) {
+  claim every key: Key {
+    value_in(records, key)
+      == if key == change.key { change.value } else { value_in(old records, key) }
+  }
+
   if change.value is :absent {
     _ = records.swap_remove(change.key)
   } else {
@@ -55,7 +60,11 @@ pub fn as_changes(records: Records) -> List<Change> {
 }
 
 // Sorts by table and then by key, with numbers in numeric order.
-pub fn sort(edit changes: List<Change>) { changes.sort_with((a, b) => is_before(a.key, b.key)) }
+pub fn sort(edit changes: List<Change>) {
+  claim is_permutation(changes, old changes)
+
+  changes.sort_with((a, b) => is_before(a.key, b.key))
+}
 
 fn is_before(a: Key, b: Key) -> Bool {
   if a.table_name != b.table_name { return a.table_name < b.table_name }

@@ -1,5 +1,5 @@
 // Plays a schedule of overlapping sessions against the records, in memory.
-import ./records { Change, Key, Records }
+import ./records { Change, Key, Records, Value }
 import ./schedules { Call, Move, Schedule }
 import ./snapshots { Store }
 import ./templates { Template }
@@ -41,6 +41,25 @@ pub spec fn are_isolated(commits: [Commit]) -> Bool {
   }
 }
 
+// What the last of these commits to put the record put there. Touches play no part in it.
+pub spec fn value_after(commits: [Commit], base: Records, key: Key) -> Value {
+  last = commits.last() else return records.value_in(base, key)
+  if last.transaction.writes.get(key) is some(:put(value)) { return value }
+  value_after(commits[..commits.size - 1], base, key)
+}
+
+// The changes are those of the records that the commits left different, with their last values.
+pub spec fn are_what_was_put(changes: [Change], commits: [Commit], base: Records) -> Bool {
+  (every change in changes {
+    change.value == value_after(commits, base, change.key)
+      and change.value != records.value_in(base, change.key)
+  })
+    and every key: Key {
+      value_after(commits, base, key) == records.value_in(base, key)
+        or any change in changes { change.key == key }
+    }
+}
+
 spec fn is_running(
   transaction: Transaction,
   id: Int,
@@ -68,8 +87,13 @@ type Engine {
   claim every position, commit in @commits {
     every key, _ in commit.transaction.writes { @store.last_written(key) > position }
   }
+  claim every key: Key {
+    @store.value_at(key, @store.now) == value_after(@commits, @store.base, key)
+  }
   claim every method {
-    identical(@templates, old @templates) and identical(@calls, old @calls)
+    identical(@templates, old @templates)
+      and identical(@calls, old @calls)
+      and identical(@store.base, old @store.base)
   }
 
 // With `retries`, a call that loses a conflict is at once run again, on a new snapshot.
@@ -81,6 +105,7 @@ pub fn play(
 ) -> Outcome {
   claim are_whole_runs(result.commits, templates, schedule.calls)
   claim are_isolated(result.commits)
+  claim are_what_was_put(result.changes, result.commits, base)
 
   var engine = Engine { templates, calls: schedule.calls, store: Store.new(base) }
   for event in schedule.events {

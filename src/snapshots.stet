@@ -20,11 +20,20 @@ type History { versions: List<Version> = [], last_written: Time = 0 }
   }
 
 // Old versions are never dropped, since a store only lasts for one command.
-pub type Store { base: Frozen<Records>, histories: Map<Key, History>, pub readonly now: Time }
+pub type Store {
+  pub readonly base: Frozen<Records>,
+  histories: Map<Key, History>,
+  pub readonly now: Time,
+}
   claim @now >= 0
   claim every _, history in @histories { history.last_written <= @now }
+  claim every method { identical(@base, old @base) }
 
-pub fn Store.new(take base: Frozen<Records>) -> Store { Store { base, histories: Map(), now: 0 } }
+pub fn Store.new(take base: Frozen<Records>) -> Store {
+  claim every key: Key { result.value_at(key, 0) == records.value_in(base, key) }
+
+  Store { base, histories: Map(), now: 0 }
+}
 
 // The record's value in the snapshot at that time.
 pub fn Store.value_at(self, key: Key, snapshot: Time) -> Value {
@@ -76,6 +85,16 @@ pub fn Store.commit(edit self, snapshot: Time, writes: Writes) -> Key? {
 
 // How the newest records differ from those that the store began with, in order of their keys.
 pub fn Store.changes(self) -> List<Change> {
+  claim every change in result {
+    change.value == @value_at(change.key, @now)
+      and change.value != records.value_in(@base, change.key)
+  }
+
+  claim every key: Key {
+    @value_at(key, @now) == records.value_in(@base, key)
+      or any change in result { change.key == key }
+  }
+
   var changes = @histories.filter_map((key, history) => {
     value = (try history.versions.last()).value
     if value == records.value_in(@base, key) { none } else { Change { key, value } }
