@@ -1,4 +1,5 @@
 // Plays a schedule of overlapping sessions against the records, in memory.
+import ./isolation
 import ./records { Change, Key, Records, Value }
 import ./schedules { Call, Move, Schedule }
 import ./snapshots { Store }
@@ -90,6 +91,24 @@ type Engine {
   claim every key: Key {
     @store.value_at(key, @store.now) == value_after(@commits, @store.base, key)
   }
+  // The store and the open transactions hold just what the trace says that they should.
+  claim isolation.reads_are_right(@trace, @store.base) and isolation.first_to_commit_wins(@trace)
+  claim isolation.shows_commits(@trace, @commits) and isolation.commit_count(@trace) == @store.now
+  claim every key: Key {
+    @store.value_at(key, @store.now) == isolation.committed_value(@trace, @store.base, key)
+  }
+  claim every id, transaction in @open { isolation.describes(@trace, id, transaction) }
+  claim every id, transaction in @open {
+    every key: Key {
+      @store.value_at(key, transaction.snapshot)
+        == isolation.value_at_begin(@trace, @store.base, id, key)
+    }
+  }
+  claim every id, transaction in @open {
+    every key: Key {
+      (@store.last_written(key) > transaction.snapshot) == isolation.is_overtaken(@trace, id, key)
+    }
+  }
   claim every method {
     identical(@templates, old @templates)
       and identical(@calls, old @calls)
@@ -106,6 +125,9 @@ pub fn play(
   claim are_whole_runs(result.commits, templates, schedule.calls)
   claim are_isolated(result.commits)
   claim are_what_was_put(result.changes, result.commits, base)
+  claim isolation.reads_are_right(result.trace, base)
+  claim isolation.first_to_commit_wins(result.trace)
+  claim isolation.shows_commits(result.trace, result.commits)
 
   var engine = Engine { templates, calls: schedule.calls, store: Store.new(base) }
   for event in schedule.events {
@@ -129,7 +151,7 @@ fn Engine.make(edit self, move: Move, id: Size) {
       while @step(id) {}
       @commit(id)
     }
-    :abort => if @open.swap_remove(id) is not none { @note(id, :aborted) }
+    :abort => if @open.swap_remove(id) is not none { note(edit @trace, id, :aborted) }
   }
 }
 
@@ -137,7 +159,7 @@ fn Engine.begin(edit self, id: Size) {
   require id < @calls.size and @calls[id].template < @templates.size
 
   @open[id] = Transaction.begin(@store, @calls[id].arguments)
-  @note(id, :began)
+  note(edit @trace, id, :began)
 }
 
 // Returns whether the call took a step and can go on.
@@ -147,12 +169,12 @@ fn Engine.step(edit self, id: Size) -> Bool {
   edit transaction = @open.get(id) else return false
   taken = transaction.step(@templates[@calls[id].template], @store) catch stop {
     _ = @open.swap_remove(id)
-    @note(id, :stopped(stop))
+    note(edit @trace, id, :stopped(stop))
     return false
   }
 
   effect = taken else return false
-  @note(id, :did(effect))
+  note(edit @trace, id, :did(effect))
   true
 }
 
@@ -166,13 +188,13 @@ fn Engine.commit(edit self, id: Size) {
 
   transaction = @open.swap_remove(id) else return
   if @store.commit(transaction.snapshot, transaction.writes) is some(key) {
-    @note(id, :lost(key))
+    note(edit @trace, id, :lost(key))
   } else {
     @commits.push(Commit { call: id, transaction })
-    @note(id, :committed)
+    note(edit @trace, id, :committed)
   }
 }
 
-fn Engine.note(edit self, call: Size, take happening: Happening) {
-  @trace.push(TraceEntry { call, happening })
+fn note(edit trace: List<TraceEntry>, call: Size, take happening: Happening) {
+  trace.push(TraceEntry { call, happening })
 }

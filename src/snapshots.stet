@@ -52,6 +52,7 @@ pub fn Store.last_written(self, key: Key) -> Time { @histories.get(key)?.last_wr
 pub fn Store.commit(edit self, snapshot: Time, writes: Writes) -> Key? {
   // The first to commit wins, and nobody else is refused.
   claim (result is none) == every key, _ in writes { (old self).last_written(key) <= snapshot }
+  claim if result is some(key) { writes.has(key) and (old self).last_written(key) > snapshot }
   claim if result is none { @now == old @now + 1 } else { identical(self, old self) }
   claim every key: Key {
     @last_written(key)

@@ -14,6 +14,15 @@ pub type Effect =
   | met_requirement
   | showed(List<Value>)
 
+pub spec fn Effect.reads(self, key: Key) -> Bool {
+  (self is :read(read, _) and read == key) or (self is :touched(touched, _) and touched == key)
+}
+
+pub spec fn Effect.writes(self, key: Key) -> Bool {
+  (self is :wrote(written, _) and written == key)
+    or (self is :touched(touched, _) and touched == key)
+}
+
 // Why a transaction can't commit. The lines are those of the templates' file.
 pub type Stop = unmet_requirement(line: Int) | fault(line: Int, message: Text)
 
@@ -38,6 +47,35 @@ pub type Transaction {
 }
 
 pub spec fn Transaction.puts(self, key: Key) -> Bool { @writes.get(key) is some(:put(_)) }
+
+pub spec fn Transaction.put_value(self, key: Key) -> Value? {
+  if @writes.get(key) is some(:put(value)) { value } else { none }
+}
+
+// Whether it differs from `before` by just what the effect reports.
+pub spec fn Transaction.is_after(self, before: Transaction, effect: Effect) -> Bool {
+  every key: Key {
+    @reads.has(key) == (before.reads.has(key) or (effect.reads(key) and not before.puts(key)))
+      and @writes.has(key) == (before.writes.has(key) or effect.writes(key))
+      and if effect is :wrote(written, value) and written == key {
+        @put_value(key) == value
+      } else {
+        @put_value(key) == before.put_value(key)
+      }
+  }
+}
+
+// If the effect is a read, it has the transaction's own write or else its snapshot's value, and
+// that's what the script's variable gets.
+pub spec fn Transaction.has_seen(self, before: Transaction, effect: Effect, store: Store) -> Bool {
+  match effect {
+    :read(key, value) | :touched(key, value) => {
+      value == (before.put_value(key) else store.value_at(key, before.snapshot))
+        and @variables == before.variables + [value]
+    }
+    else => true
+  }
+}
 
 // So far it has read and changed only what the template may, and has written all that it must.
 pub spec fn Transaction.follows(self, template: Template) -> Bool {
@@ -72,6 +110,7 @@ pub spec fn Transaction.has_done(self, action: Action) -> Bool {
 
 pub fn Transaction.begin(store: Store, arguments: [Value]) -> Transaction {
   claim result.snapshot == store.now
+  claim result.reads.is_empty() and result.writes.is_empty() and result.variables == arguments
   claim every template: Template { result.follows(template) }
 
   Transaction { snapshot: store.now, variables: arguments }
@@ -82,7 +121,13 @@ pub fn Transaction.step(edit self, template: Template, store: Store) -> Effect? 
   proved require @follows(template)
   claim @snapshot == old @snapshot
   claim if succeeds { @follows(template) }
-  claim if succeeds and result is none { @steps_taken == template.steps.size }
+  claim if succeeds and result is none {
+    @steps_taken == template.steps.size and identical(self, old self)
+  }
+
+  claim if succeeds and result is some(effect) {
+    @is_after(old self, effect) and @has_seen(old self, effect, store)
+  }
 
   step = try template.steps.get(@steps_taken)
   effect = @perform(step.action, store) catch fault { fail Stop.fault(step.line, fault.message) }
@@ -97,6 +142,10 @@ fn Transaction.perform(edit self, action: Action, store: Store) -> Effect? fails
   claim (old @variables).is_prefix_of(@variables)
   claim every key: Key {
     if (old @writes).has(key) { @writes.has(key) }
+  }
+
+  claim if succeeds and result is some(effect) {
+    @is_after(old self, effect) and @has_seen(old self, effect, store)
   }
 
   claim if succeeds { @has_done(action) }
