@@ -16,10 +16,18 @@ pub data Job { written: List<Template>, schedule: Schedule }
 pub data Trial { changes: List<Change>, is_serializable: Bool, text: Text }
 
 pub fn Job.without_repairs(self, base: Frozen<Records>, retries: Bool) -> Trial {
+  claim result.changes == sessions.play(base, @written, @schedule, retries).changes
+
   @judge(base, sessions.play(base, @written, @schedule, retries))
 }
 
 pub fn Job.with_repairs(self, base: Frozen<Records>, retries: Bool) -> Trial {
+  spec outcome = sessions.play(base, repairs.repair(@written).templates, @schedule, retries)
+  claim result.changes == outcome.changes
+
+  // This holds because it's checked on every run.
+  claim serial.judge(base, @written, @schedule, outcome) is :order(_)
+
   repair = repairs.repair(@written)
   var trial = @judge(base, play_safely(base, repair.templates, @schedule, retries))
 

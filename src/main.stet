@@ -11,6 +11,9 @@ import ./schedules
 import ./storage
 import ./templates
 
+// Nothing else can change the records.
+claim never uses storage.Storage.save except [load, run]
+
 // Makes scripts that were written to run alone safe to run together.
 data Options { command: Command }
 
@@ -69,6 +72,8 @@ fn repair(file: cli.File) -> Text {
 }
 
 fn load(store: cli.File, file: cli.File) -> Text {
+  claim if succeeds { storage.Storage.save returned _ }
+
   changes = parse_file(file, records.parse_changes)
   storage.open_or_create(store.path()).save(changes)
   "Loaded {changes.size.with_noun("record", "records")}.\n"
@@ -81,6 +86,19 @@ fn dump(store: cli.File) -> Text {
 }
 
 fn run(store: cli.File, job: Job, options: RunOptions) -> Report {
+  // It saves just what the sessions commit on the records that it holds the lock of, and has
+  // nothing to report until it has.
+  claim before storage.Storage.save(opened, changes) {
+    changes
+      == if options.unrepaired {
+        job.without_repairs(opened.records, options.retry).changes
+      } else {
+        job.with_repairs(opened.records, options.retry).changes
+      }
+  }
+
+  claim if succeeds { storage.Storage.save returned _ }
+
   opened = storage.open(store.path())
   trial = if options.unrepaired {
     job.without_repairs(opened.records, options.retry)

@@ -54,8 +54,27 @@ pub fn apply(edit records: Records, change: Change) {
   }
 }
 
+// The value that these changes leave in a record that held `before`.
+pub spec fn value_after(changes: [Change], key: Key, before: Value) -> Value {
+  claim (any change in changes { change.key == key and change.value == result })
+    or (result == before and every change in changes { change.key != key })
+
+  last = changes.last() else return before
+  if last.key == key { last.value } else { value_after(changes[..changes.size - 1], key, before) }
+}
+
+pub fn apply_all(edit records: Records, changes: [Change]) {
+  claim every key: Key {
+    value_in(records, key) == value_after(changes, key, value_in(old records, key))
+  }
+
+  for change in changes { apply(edit records, change) }
+}
+
 // The changes that would make these records from nothing.
 pub fn as_changes(records: Records) -> List<Change> {
+  claim every key: Key { value_after(result, key, :absent) == value_in(records, key) }
+
   records.map((key, value) => Change { key, value })
 }
 

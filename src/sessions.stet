@@ -125,6 +125,11 @@ pub fn play(
   claim are_whole_runs(result.commits, templates, schedule.calls)
   claim are_isolated(result.commits)
   claim are_what_was_put(result.changes, result.commits, base)
+  claim every key: Key {
+    records.value_after(result.changes, key, records.value_in(base, key))
+      == isolation.committed_value(result.trace, base, key)
+  }
+
   claim isolation.reads_are_right(result.trace, base)
   claim isolation.first_to_commit_wins(result.trace)
   claim isolation.shows_commits(result.trace, result.commits)

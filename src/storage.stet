@@ -9,7 +9,7 @@
 import bytes { Bytes }
 import crc
 import io
-import ./records { Change, Records }
+import ./records { Change, Key, Records }
 
 // A log is compacted once it has this many more changes than twice the number of records.
 const compaction_slack = 100
@@ -75,7 +75,7 @@ fn recover(take folder: io.Folder, take lock: io.Lock) -> Storage {
   var current = Records(), logged_changes = 0, at = 0
   while at < log.size {
     entry = bytes.try_decode_at<Entry>(log, edit at) else fail damaged(folder, head.log_name())
-    for change in entry.changes { records.apply(edit current, change) }
+    records.apply_all(edit current, entry.changes)
 
     // An empty entry counts too, or runs that change nothing would grow the log for ever.
     logged_changes += max(entry.changes.size, 1)
@@ -89,9 +89,12 @@ fn recover(take folder: io.Folder, take lock: io.Lock) -> Storage {
 pub fn Storage.save(take self, changes: [Change]) {
   claim before save_head(_, _) { io.File.sync returned _ }
   claim if succeeds { io.Folder.save returned _ }
+  claim before append(_, head, entry) { (old self).is_changed_by(head, entry, changes) }
+  claim before save_head(_, head) { last append returned head }
+  claim before remove_other_logs(_, kept) { last save_head(_, kept) returned _ }
 
   var current = (take @records).into_owned()
-  for change in changes { records.apply(edit current, change) }
+  records.apply_all(edit current, changes)
 
   head = if @logged_changes + changes.size > 2 * current.size + compaction_slack {
     empty_log = Head { generation: @head.generation + 1, size: 0, checksum: 0 }
@@ -107,8 +110,27 @@ pub fn Storage.save(take self, changes: [Change]) {
   remove_other_logs(@folder, head) catch _ {}
 }
 
+// Whether adding this entry to that head's log makes just these changes to the records. Either it
+// lists them after the log that's in use, or it begins a new log with all that they leave.
+spec fn Storage.is_changed_by(self, head: Head, entry: Entry, changes: [Change]) -> Bool {
+  if head == @head { return entry.changes == changes }
+  head.generation > @head.generation and head.size == 0 and head.checksum == 0 and every key: Key {
+    records.value_after(entry.changes, key, :absent)
+      == records.value_after(changes, key, records.value_in(@records, key))
+  }
+}
+
 // Writes an entry after the committed part of a log, and returns the head that would commit it.
 fn append(folder: io.Folder, head: Head, entry: Entry) -> Head {
+  // What has been committed is never cut off or written over.
+  claim before io.File.resize(_, size) { size == head.size }
+  claim before io.File.write_at(_, at, written) {
+    at == head.size and written == bytes.encode(entry)
+  }
+
+  claim if succeeds { io.File.write_at returned _ }
+  claim after io.File.write_at returned _ { io.File.sync called }
+
   encoded = bytes.encode(entry)
   log = folder.open_to_write(head.log_name())
   log.resize(head.size)
