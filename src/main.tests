@@ -1,4 +1,5 @@
 // These tests run the real main on a simulated machine.
+import codec
 import server/scenarios {
   CommandResult, check_all_or_nothing, check_concurrent, read_file, read_file_bytes, remove_file,
   run_command, start_command, write_file,
@@ -169,6 +170,31 @@ test "a change to any byte of a store, or a cut anywhere in it, is refused" with
   })
 }
 
+test "a store whose log is missing, or is another store's, is refused" with scenarios {
+  with_store(() => {
+    write_file("others", accounts.replace("70", "71"))
+    expect run_command("load other others").exit_code == 0
+    write_file("db/log-1", read_file_bytes("other/log-1") else panic("the store has a log"))
+    expect run_command("run db bank race") == failure(3, "db/log-1 is damaged or missing")
+    remove_file("db/log-1")
+    expect run_command("dump db") == failure(3, "db/log-1 is damaged or missing")
+  })
+}
+
+// The other tests only read what the same code wrote, so they'd miss a change of format.
+test "a store that the first release saved can still be read and added to" with scenarios {
+  head = "a139948e83360487abfcfa011b3966a9a31850"
+  log = "8163eca302949179a0c13d150182b7c318fc416162c1766b01c1d8f34178c1766b2482b7c318fc416260c1d8f3"
+    + "42c3a982b7c318fc416361c13d15008163eca102949179a0c02ee782b7c318fc416260"
+
+  with_store(() => {
+    write_file("db/head", codec.from_hex(head) else panic("it's hex"))
+    write_file("db/log-1", codec.from_hex(log) else panic("it's hex"))
+    expect run_command("load db accounts").exit_code == 0
+    expect run_command("dump db").stdout == "a[1, \"x\"] = true\nc[false] = \"é\"\n" + accounts
+  })
+}
+
 const race_start = """
     left   begin withdraw_checking("ann", 100)
     right  begin withdraw_savings("ann", 100)
@@ -272,6 +298,36 @@ table Writing | arguments: Str {
 test "whatever fails, a command saves all of its changes or none" with scenarios {
   command = each(Writing.all)
   with_store(() => check_all_or_nothing(command.arguments, reads: ["dump db"]))
+}
+
+// Prepares a command that marks two records with its number.
+fn marking_command(kind: Writing, number: Int) -> Text {
+  marks = "first[{number}] = true\nsecond[{number}] = true\n"
+  match kind {
+    :load => write_file("input{number}", marks)
+    :compact => write_file("input{number}", "counter[] = 0\n".repeat(200) + marks)
+    :run => write_file("input{number}", "p run mark({number})\n")
+  }
+
+  if kind is :run { "run db marker input{number}" } else { "load db input{number}" }
+}
+
+test "a reported commit outlasts the failures of the commands before and after it" with scenarios {
+  set_time_limit(120s)
+  kinds = [each(Writing.all), each(Writing.all), Writing.compact]
+  with_store(() => {
+    write_file("marker", "template mark(n)\nwrite first[n] = true\nwrite second[n] = true\nend\n")
+    commands = List.filled_by(kinds.size, number => marking_command(kinds[number], number))
+    results = simulate(() => commands.map(command => run_command(command)))
+    scenarios.power_loss()
+    after = run_command("dump db")
+    expect after.exit_code == 0 and after.stdout.contains("checking[\"ann\"] = 70\n")
+    for number, result in results {
+      is_saved = after.stdout.contains("first[{number}]")
+      expect after.stdout.contains("second[{number}]") == is_saved
+      if result.exit_code == 0 or result.stdout != "" { expect is_saved }
+    }
+  })
 }
 
 test "whatever fails while a store is made, loading again makes it for good" with scenarios {
