@@ -73,6 +73,55 @@ test "check exits with 0 if the templates are safe, and with 2 for a mistake" wi
   })
 }
 
+const two_cycles = """
+  template move(a, b)
+    read v = x[a]
+    write x[b] = v
+  end
+  template look(k)
+    read v = y[k]
+    read w = z[k]
+  end
+  template copy(k)
+    read v = z[k]
+    write y[k] = v
+  end
+  template set(k)
+    write z[k] = 1
+  end
+
+  """
+
+test "each added write is printed with its own cycle" with scenarios {
+  with_store(() => {
+    write_file("two", two_cycles)
+    (_, some(cycles)) = run_command("check two").stdout.cut_text("Dangerous cycles:\n") else {
+      panic("there are cycles")
+    }
+
+    expect cycles == """
+        C1: move -> move -> move
+          move reads x[a] (line 2), which another move overwrites (line 3)
+          move reads x[a] (line 2), which another move overwrites (line 3)
+        C2: look -> copy -> set -> look
+          look reads y[k] (line 6), which copy overwrites (line 11)
+          copy reads z[k] (line 10), which set overwrites (line 14)
+          set writes z[k] (line 14), which look reads (line 7)
+
+      Repairs:
+        move touches x[a] (line 2), to break C1: move -> move -> move
+        copy touches z[k] (line 10), to break C2: look -> copy -> set -> look
+
+      """
+
+    note = "# Was a read. This breaks the cycle"
+    expect run_command("repair two").stdout
+      == two_cycles
+        .replace("read v = x[a]", "{note} C1: move -> move -> move\n  touch v = x[a]")
+        .replace("read v = z[k]", "{note} C2: look -> copy -> set -> look\n  touch v = z[k]")
+  })
+}
+
 test "repair changes only the chosen reads, and nothing the second time" with scenarios {
   with_store(() => {
     repaired = swaps.replace(
@@ -267,6 +316,44 @@ test "run --unrepaired saves an anomaly, and exits with 1" with scenarios {
     expect run_command("run db bank race --unrepaired")
       == CommandResult { exit_code: 1, stdout: "Sessions:\n{unrepaired_race}" }
     expect run_command("dump db").stdout == accounts.replace("70", "-30").replace("80", "-20")
+  })
+}
+
+test "a touch is printed with what it saw, and neither makes nor changes a record" with scenarios {
+  with_store(() => {
+    write_file(
+      "peek",
+      """
+        template peek(who)
+          touch balance = checking[who]
+          let is_rich = balance ?? 0 > 100
+          write checking[who] = 0 when is_rich
+        end
+        """,
+    )
+
+    write_file("peeks", "p run peek(\"ann\")\nq run peek(\"eve\")\nr begin peek(\"ann\")\n")
+    stdout = """
+      Nothing needs repair.
+      Sessions:
+        p  begin peek("ann")
+        p  touch checking["ann"] = 70
+        p  let is_rich = false
+        p  skip the write to checking["ann"]
+        p  committed
+        q  begin peek("eve")
+        q  touch checking["eve"] = none
+        q  let is_rich = false
+        q  skip the write to checking["eve"]
+        q  committed
+        r  begin peek("ann")
+        r  rolled back: it wasn't asked to commit
+      No records changed.
+      Same as one at a time: p, q
+
+      """
+    expect run_command("run db peek peeks") == CommandResult { stdout }
+    expect run_command("dump db").stdout == accounts
   })
 }
 
