@@ -242,8 +242,12 @@ fn closed(templates: [Template], first: Link, second: Link) -> Cycle {
     return Cycle { first, second, way_back: [direct] }
   }
 
-  proof conflicts.exposed_link_feeds_back(templates, first)
-  proof conflicts.exposed_link_feeds_back(templates, second)
+  // Each of the two links has one that goes the other way.
+  proof {
+    conflicts.exposed_link_feeds_back(templates, first)
+    conflicts.exposed_link_feeds_back(templates, second)
+  }
+
   Cycle { first, second, way_back: [reversed(second), reversed(first)] }
 }
 

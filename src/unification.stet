@@ -69,7 +69,8 @@ fn restrict(edit common: List<Term>, terms: [Term]) -> Bool {
 
   for at in 0..terms.size {
     invariant is_case_of(common, old common)
-    invariant every term in common { (old common).has(term) or terms.has(term) }
+
+    // The terms so far have what they ask for, and no key that both allow has been lost.
     invariant every i in 0..at { common[i] == wanted_at(common, terms, i) }
     invariant every parts: List<Value> {
       if allows(old common, parts) and allows(terms, parts) { allows(common, parts) }

@@ -22,7 +22,6 @@ pub proof fn missed_write_is_exposed(
       and writer.steps[write_at].action.may_write() is some(written) {
     prove unification.allows(read.terms, key.parts) and unification.allows(written.terms, key.parts)
     meeting = Meeting.of(read, written) else return
-    prove unification.allows(meeting.common, key.parts)
     prove every mine in reader.steps {
       if mine.action.surely_writes() is some(pattern) { not meeting.must_match(pattern, written) }
     } by {
@@ -45,6 +44,7 @@ pub proof fn missed_write_is_exposed(
       }
     }
 
+    // So no write of ours is sure to be one of theirs.
     prove not meeting.is_covered(reader, writer)
     prove is_exposed(reader, read_at, writer, write_at)
   }
@@ -83,7 +83,7 @@ pub proof fn exposed_link_feeds_back(templates: [Template], link: Link) {
 
   if templates[link.from.template].steps[link.from.step].action is :read(read)
       and templates[link.to.template].steps[link.to.step].action is :write(written, _, _) {
-    prove may_match(read, written)
-    prove may_match(written, read)
+    // Sharing a key goes both ways.
+    prove may_match(read, written) and may_match(written, read)
   }
 }

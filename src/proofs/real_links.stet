@@ -68,8 +68,6 @@ pub proof fn exposed_link_is_real(
   :read(read) = reader.steps[read_at].action else return
   :write(written, _, _) = writer.steps[write_at].action else return
   meeting = Meeting.of(read, written) else return
-  prove leaves_spare(read, spare) and leaves_spare(written, spare)
-  prove meeting.can_use(spare)
   ours = meeting.variables(read, spare, 1)
   theirs = meeting.variables(written, spare, 2)
   key = Key {
@@ -88,7 +86,6 @@ pub proof fn exposed_link_is_real(
     }
   } by {
     if mine.action.surely_writes() is some(pattern) and pattern.names(shared, ours) {
-      prove leaves_spare(pattern, spare)
       match_is_forced(meeting, spare, pattern, written, shared)
       prove every other in writer.steps {
         if other.action.surely_writes() is some(their_pattern) {
@@ -97,13 +94,13 @@ pub proof fn exposed_link_is_real(
       } by {
         if other.action.surely_writes() is some(their_pattern) {
           prove leaves_spare(their_pattern, spare)
+
+          // If both named it, the link would be covered.
           match_is_forced(meeting, spare, pattern, their_pattern, shared)
         }
       }
     }
   }
-
-  prove can_miss(reader, read, ours, writer, written, theirs)
 }
 
 // Each constant of `common` isn't a spare value, and each variable has one of its own.
