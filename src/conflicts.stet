@@ -4,7 +4,7 @@ part proofs/conflicts, proofs/real_links
 
 import ./expressions { Term }
 import ./records { Key, Value }
-import ./templates { Pattern, Template }
+import ./templates { Action, Pattern, Template }
 import ./transactions { Transaction }
 import ./unification
 
@@ -41,6 +41,17 @@ pub spec fn read_exposes(reader: Template, read_at: Int, writer: Template) -> Bo
   0 <= read_at < reader.steps.size
     and any write_at in 0..writer.steps.size { is_exposed(reader, read_at, writer, write_at) }
 }
+
+// Whether one key fits what both actions read or write.
+spec fn can_meet(first: Action, second: Action) -> Bool {
+  a = pattern_of(first) else return false
+  b = pattern_of(second) else return false
+  a.table_name == b.table_name and any parts: List<Value> {
+    unification.allows(a.terms, parts) and unification.allows(b.terms, parts)
+  }
+}
+
+spec fn pattern_of(action: Action) -> Pattern? { action.reads() else action.may_write() }
 
 // Two runs, in which our `read` and their `written` name the same record. `common` says what that
 // requires of each part of its key.
@@ -106,8 +117,19 @@ pub fn is_exposed(reader: Template, read_at: Size, writer: Template, write_at: S
 
 // A touch only counts as a read here. It changes no value, so nobody depends on its write.
 pub fn kind_of_link(templates: [Template], from: Place, to: Place) -> Kind? {
+  claim if result is not none {
+    can_meet(
+      templates[from.template].steps[from.step].action,
+      templates[to.template].steps[to.step].action,
+    )
+  }
+
   start = templates[from.template].steps[from.step].action
   end = templates[to.template].steps[to.step].action
+  prove if is_exposed(templates[from.template], from.step, templates[to.template], to.step) {
+    may_share(start.reads(), end.may_write())
+  }
+
   if is_exposed(templates[from.template], from.step, templates[to.template], to.step) {
     :exposed
   } else if may_share(start.reads(), end.may_write()) {

@@ -1,7 +1,7 @@
 import ./expressions { Expression }
 import ./helpers { templates_of }
 import ./real_keys
-import ./templates { Action, Step }
+import ./templates { Step }
 
 // The kind of link from the first step of one body to the first step of the other.
 fn first_link(start: Str, end: Str) -> Kind? {

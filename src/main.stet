@@ -124,6 +124,8 @@ fn read_job(templates_file: cli.File, sessions_file: cli.File) -> Job {
 }
 
 fn carry_out(command: Command) -> Report {
+  claim before storage.Storage.save(_, _) { command is :load(_, _) | :run(_, _, _, _) }
+
   match command {
     :check(file) => check(file)
     :repair(file) => Report { text: repair(file) }

@@ -122,6 +122,8 @@ spec fn Storage.is_changed_by(self, head: Head, entry: Entry, changes: [Change])
 
 // Writes an entry after the committed part of a log, and returns the head that would commit it.
 fn append(folder: io.Folder, head: Head, entry: Entry) -> Head {
+  claim before io.Folder.open_to_write(_, name) { name == head.log_name() }
+
   // What has been committed is never cut off or written over.
   claim before io.File.resize(_, size) { size == head.size }
   claim before io.File.write_at(_, at, written) {
@@ -151,6 +153,8 @@ fn read_log(folder: io.Folder, head: Head) -> List<u8> {
 }
 
 fn remove_other_logs(folder: io.Folder, head: Head) {
+  claim before io.Folder.remove(_, name) { name != head.log_name() }
+
   for name in folder.list_names() {
     is_log = name.strip_prefix("log-") is some(number) and number.parse_digits(10) is not none
     if is_log and name != head.log_name() { folder.remove(name) }
