@@ -4,7 +4,8 @@
 - **Which cycles are dangerous?** A script can overlap with itself, so a cycle may pass through a
   template more than once. A link where one script reads what another overwrites only counts if
   both could commit while overlapping, which they can't if they're sure to write a common record.
-  The analysis looks at keys and not at values, so it may flag a cycle that no real run completes.
+  The analysis looks at keys and not at values, and at each link by itself. So it may flag a cycle
+  that no real run completes, as when one link needs a script's `a` to be 1 and the next needs 2.
 - **Which reads are chosen?** The spec doesn't say. Templates that only read are never changed, and
   no dummy write is kept that the others make needless. That isn't always the fewest possible.
 - **When is a commit durable?** All of a command's commits reach the disk together, before any is
@@ -22,6 +23,8 @@
 
 ## Other rules that a user would notice
 - Conflicts are found at commit. Nobody waits, and a touch conflicts even on a missing record.
+- Two steps are only linked if one key could fit both. `x[a, a]` is never `x[1, 2]`, and a key with
+  `none` in it fits nothing.
 - A write with a `when` can cause a conflict, but isn't counted on to prevent one.
 - Cycles are named C1, C2 and so on. Only enough are listed to show each read that's part of any.
 - Rule 1 is about sessions that commit. What a rolled-back session read or showed is printed, but
