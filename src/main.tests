@@ -155,6 +155,17 @@ test "a file with a mistake loads nothing" with scenarios {
   })
 }
 
+test "a file whose lines end with a bare CR isn't taken for one long comment" with scenarios {
+  with_store(() => {
+    problem = "a line has to end with LF or CR LF"
+    write_file("old_records", "a[1] = 1  # the first\ra[2] = 2\r")
+    expect run_command("load db old_records") == failure(2, "old_records:1:22: {problem}")
+    expect run_command("dump db").stdout == accounts
+    write_file("old_bank", bank.replace("\n", "\r"))
+    expect run_command("check old_bank") == failure(2, "old_bank:1:59: {problem}")
+  })
+}
+
 test "a missing store, or a folder of other files, isn't taken for an empty store" with scenarios {
   with_store(() => {
     expect run_command("dump other") == failure(3, "other: no such file or folder")
