@@ -36,7 +36,9 @@
 - A session that's still open at the end of the file is rolled back. The later lines of a call that
   has been rolled back do nothing. A session's second call is shown as `name.2`.
 - A mistake anywhere in an input file stops the command before it changes anything.
-- A text can't hold control characters, and an expression can nest about 120 levels deep.
+- Lines end with LF or CR LF. Any other line break inside a line is a mistake, even in a comment.
+- A text can't hold control characters or marks that change the direction of text, and an expression
+  can nest about 120 levels deep.
 - Commands on one store take turns, so only the sessions of one file overlap.
 - If the disk fails at the moment of committing, the message says that the changes may have been
   saved. A kill, or a closed output pipe, can also come after they were.

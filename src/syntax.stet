@@ -1,6 +1,7 @@
 // The tokens that the three kinds of input share. Each has one statement to a line, and `#` begins
 // a comment.
 import scan { Scanner }
+import unicode
 
 const name_bytes = ascii_set_where(c => c.is_letter() or c.is_digit() or c == '_')
 const digits = ascii_set("0123456789")
@@ -9,14 +10,28 @@ const digits = ascii_set("0123456789")
 pub fn each_line(text: Str, parse: fn(edit Scanner, Int) fails scan.ParseError) {
   for index, line in text.trim_prefix("\u{feff}").lines() {
     var input = scan.new(line, scan.Comments { line: "#" })
-    if input.skip_to_token() is none { continue }
     {
-      parse(edit input, index + 1)
+      if find_line_break(line) is some(at) {
+        fail input.error_at(at, "a line has to end with LF or CR LF")
+      }
+
+      if input.skip_to_token() is not none { parse(edit input, index + 1) }
       if input.skip_to_token() is not none { fail input.error("expected the end of the line") }
     } catch e {
       fail scan.ParseError { ..e, line: index + 1 }
     }
   }
+}
+
+// Where an editor might start a new line inside this one. A comment would swallow what it showed
+// there.
+fn find_line_break(line: Str) -> Size? {
+  indent = line.size - line.trim_start().size
+  for (at, c) in unicode.char_indices(line.trim()) {
+    if c is '\r' | '\u{b}' | '\u{c}' | '\u{85}' | '\u{2028}' | '\u{2029}' { return indent + at }
+  }
+
+  none
 }
 
 // Skips to the next token and returns its offset, for pointing at it in an error.
