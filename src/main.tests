@@ -185,6 +185,14 @@ test "a log that's mostly out of date is replaced by a short one" with scenarios
   })
 }
 
+test "a transcript that's kept in the store's folder isn't taken for an old log" with scenarios {
+  with_store(() => {
+    write_file("db/log-20270107", "what today's run printed")
+    expect run_command("run db bank race").exit_code == 0
+    expect read_file("db/log-20270107") == "what today's run printed"
+  })
+}
+
 test "runs that change nothing don't grow the log for ever" with scenarios {
   with_store(() => {
     write_file("look", "p run statement(\"ann\")\n")
