@@ -93,6 +93,11 @@ pub fn Storage.save(take self, changes: [Change]) {
   claim before save_head(_, head) { last append returned head }
   claim before remove_other_logs(_, kept) { last save_head(_, kept) returned _ }
 
+  // The folder may hold the user's files too, so a save only removes logs that the store has used.
+  claim before io.Folder.remove(_, name) {
+    any used in 1..=(old self).head.generation { name == log_name(used) }
+  }
+
   var current = (take @records).into_owned()
   records.apply_all(edit current, changes)
 
@@ -161,7 +166,9 @@ fn remove_other_logs(folder: io.Folder, head: Head) {
   }
 }
 
-fn Head.log_name(self) -> Text { "log-{@generation}" }
+fn Head.log_name(self) -> Text { log_name(@generation) }
+
+fn log_name(generation: Int) -> Text { "log-{generation}" }
 
 // The file begins with a checksum of the rest.
 fn save_head(folder: io.Folder, head: Head) {
