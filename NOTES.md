@@ -39,6 +39,8 @@
 - Lines end with LF or CR LF. Any other line break inside a line is a mistake, even in a comment.
 - A text can't hold control characters or marks that change the direction of text, and an expression
   can nest about 120 levels deep.
+- A store's folder may hold other files, which are left alone. Only `head` and the logs from `log-1`
+  to the one after the current log are the store's. A folder with only hidden files counts as empty.
 - Commands on one store take turns, so only the sessions of one file overlap.
 - If the disk fails at the moment of committing, the message says that the changes may have been
   saved. A kill, or a closed output pipe, can also come after they were.

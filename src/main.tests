@@ -193,6 +193,17 @@ test "a transcript that's kept in the store's folder isn't taken for an old log"
   })
 }
 
+test "a save removes the earlier logs that a crash left, and nothing else" with scenarios {
+  with_store(() => {
+    for _ in 0..2 { expect run_command("load db churn").exit_code == 0 }
+    others = ["0", "00", "01", "+1", "-1", "1.txt", "5", ""].map(suffix => "db/log-{suffix}")
+    for file in others + ["db/1", "db/log-1", "db/log-2"] { write_file(file, "left over") }
+    expect run_command("load db more").exit_code == 0
+    expect read_file("db/log-1") is none and read_file("db/log-2") is none
+    for file in others + ["db/1"] { expect read_file(file) == "left over" }
+  })
+}
+
 test "runs that change nothing don't grow the log for ever" with scenarios {
   with_store(() => {
     write_file("look", "p run statement(\"ann\")\n")

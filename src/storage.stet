@@ -91,7 +91,7 @@ pub fn Storage.save(take self, changes: [Change]) {
   claim if succeeds { io.Folder.save returned _ }
   claim before append(_, head, entry) { (old self).is_changed_by(head, entry, changes) }
   claim before save_head(_, head) { last append returned head }
-  claim before remove_other_logs(_, kept) { last save_head(_, kept) returned _ }
+  claim before remove_earlier_logs(_, kept) { last save_head(_, kept) returned _ }
 
   // The folder may hold the user's files too, so a save only removes logs that the store has used.
   claim before io.Folder.remove(_, name) {
@@ -112,7 +112,7 @@ pub fn Storage.save(take self, changes: [Change]) {
 
   // The changes are committed, so a failure here mustn't be reported as theirs. The next save
   // removes whatever is left.
-  remove_other_logs(@folder, head) catch _ {}
+  remove_earlier_logs(@folder, head) catch _ {}
 }
 
 // Whether adding this entry to that head's log makes just these changes to the records. Either it
@@ -157,12 +157,13 @@ fn read_log(folder: io.Folder, head: Head) -> List<u8> {
   log
 }
 
-fn remove_other_logs(folder: io.Folder, head: Head) {
+fn remove_earlier_logs(folder: io.Folder, head: Head) {
   claim before io.Folder.remove(_, name) { name != head.log_name() }
 
   for name in folder.list_names() {
-    is_log = name.strip_prefix("log-") is some(number) and number.parse_digits(10) is not none
-    if is_log and name != head.log_name() { folder.remove(name) }
+    generation = name.trim_prefix("log-").to_int() else continue
+    is_earlier_log = 1 <= generation < head.generation and name == log_name(generation)
+    if is_earlier_log { folder.remove(name) }
   }
 }
 
