@@ -447,6 +447,21 @@ test "a reported commit outlasts the failures of the commands before and after i
   })
 }
 
+// `scenarios.power_loss` may happen to keep it.
+fn lose_all_that_is_unsynced() { scenarios.main_host().edit_disk(disk => disk.restart(0)) }
+
+test "after the disk fails a save, what dump shows outlasts a power cut" with scenarios {
+  with_store(() => {
+    passes = each(0..12)
+    scenarios.main_host().edit_disk(disk => disk.failing_changes = [passes])
+    _ = run_command("load db more")
+    scenarios.main_host().edit_disk(disk => disk.failing_changes = [])
+    shown = run_command("dump db")
+    lose_all_that_is_unsynced()
+    expect run_command("dump db") == shown
+  })
+}
+
 test "whatever fails while a store is made, loading again makes it for good" with scenarios {
   with_store(() => {
     simulate(() => { _ = run_command("load new accounts") })
