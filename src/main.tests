@@ -462,6 +462,20 @@ test "after the disk fails a save, what dump shows outlasts a power cut" with sc
   })
 }
 
+test "however a save is stopped, what the next command sees outlasts a power cut" with scenarios {
+  set_time_limit(120s)
+  saving = each(Writing.all).arguments
+  looking = each("dump db", "compare db bank look", "run db bank look")
+  with_store(() => {
+    write_file("look", "p run statement(\"ann\")\n")
+    simulate(except: [:power_loss], () => { _ = run_command(saving) })
+    shown = run_command(looking)
+    expect shown.exit_code == 0
+    lose_all_that_is_unsynced()
+    expect run_command(looking) == shown
+  })
+}
+
 test "whatever fails while a store is made, loading again makes it for good" with scenarios {
   with_store(() => {
     simulate(() => { _ = run_command("load new accounts") })

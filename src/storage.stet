@@ -45,6 +45,8 @@ pub type Storage {
 }
 
 pub fn read(path: Path) -> Frozen<Records> {
+  claim if succeeds { io.Folder.sync called }
+
   folder = io.Folder.open_to_read(path)
   lock = folder.lock(shared: true)
   recover(folder, lock).records
