@@ -43,4 +43,5 @@
   to the one after the current log are the store's. A folder with only hidden files counts as empty.
 - Commands on one store take turns, so only the sessions of one file overlap.
 - If the disk fails at the moment of committing, the message says that the changes may have been
-  saved. A kill, or a closed output pipe, can also come after they were.
+  saved. A kill, or a closed output pipe, can also come after they were. What `dump` then shows
+  will last, unless it warns that the disk couldn't be synced.

@@ -476,6 +476,22 @@ test "however a save is stopped, what the next command sees outlasts a power cut
   })
 }
 
+test "a store that can't be synced can still be dumped, with a warning" with scenarios {
+  with_store(() => {
+    scenarios.main_host().edit_disk(disk => disk.failing_syncs = 1)
+    warning =
+      `unskew: a power cut could still undo the latest save: "db": the system reported an error`
+    expect run_command("dump db") == CommandResult { stdout: accounts, stderr: warning + "\n" }
+  })
+}
+
+test "a store can be dumped from a disk that doesn't sync folders" with scenarios {
+  with_store(() => {
+    scenarios.main_host().edit_disk(disk => disk.can_sync_folders = false)
+    expect run_command("dump db") == CommandResult { stdout: accounts }
+  })
+}
+
 test "whatever fails while a store is made, loading again makes it for good" with scenarios {
   with_store(() => {
     simulate(() => { _ = run_command("load new accounts") })

@@ -49,6 +49,13 @@ pub fn read(path: Path) -> Frozen<Records> {
 
   folder = io.Folder.open_to_read(path)
   lock = folder.lock(shared: true)
+
+  // A save that was stopped may have replaced the head without syncing the folder. If the disk is
+  // failing, the user needs the records all the more, so that's no reason to withhold them.
+  folder.sync() catch error {
+    Log.line("unskew: a power cut could still undo the latest save: {error}")
+  }
+
   recover(folder, lock).records
 }
 
