@@ -73,6 +73,16 @@ test "check exits with 0 if the templates are safe, and with 2 for a mistake" wi
   })
 }
 
+test "check shows that two runs which only touch a record can conflict" with scenarios {
+  with_store(() => {
+    write_file("hold", "template hold(k)\ntouch v = x[k]\nend\n")
+    write_file("holds", "p begin hold(1)\nq run hold(1)\np commit\n")
+    expect run_command("run db hold holds").stdout.contains("another session wrote x[1] first")
+    expect run_command("check hold").stdout
+      .starts_with("Possible conflicts:\n  hold  -> hold  touch-touch  x\n\nNo dangerous cycles.")
+  })
+}
+
 const two_cycles = """
   template move(a, b)
     read v = x[a]
