@@ -51,6 +51,14 @@ spec fn can_meet(first: Action, second: Action) -> Bool {
   }
 }
 
+// Whether two runs that take these steps on one record get in each other's way: one changes what
+// the other uses, or both write or touch it, so that only one can commit.
+spec fn interfere(first: Action, second: Action) -> Bool {
+  first is :write(_, _, _)
+    or second is :write(_, _, _)
+    or (first is :touch(_) and second is :touch(_))
+}
+
 spec fn pattern_of(action: Action) -> Pattern? { action.reads() else action.may_write() }
 
 // Two runs, in which our `read` and their `written` name the same record. `common` says what that
@@ -117,12 +125,9 @@ pub fn is_exposed(reader: Template, read_at: Size, writer: Template, write_at: S
 
 // A touch only counts as a read here. It changes no value, so nobody depends on its write.
 pub fn kind_of_link(templates: [Template], from: Place, to: Place) -> Kind? {
-  claim if result is not none {
-    can_meet(
-      templates[from.template].steps[from.step].action,
-      templates[to.template].steps[to.step].action,
-    )
-  }
+  spec first = templates[from.template].steps[from.step].action
+  spec second = templates[to.template].steps[to.step].action
+  claim (result is not none) == (can_meet(first, second) and interfere(first, second))
 
   start = templates[from.template].steps[from.step].action
   end = templates[to.template].steps[to.step].action
@@ -151,6 +156,12 @@ fn may_share(first: read Pattern?, second: read Pattern?) -> Bool {
 pub fn links(templates: [Template], start: Size, end: Size) -> List<Link> {
   claim every link in result {
     link.is_in(templates) and link.from.template == start and link.to.template == end
+  }
+
+  claim every link: Link {
+    if link.is_in(templates) and link.from.template == start and link.to.template == end {
+      result.has(link)
+    }
   }
 
   var found = List<Link>()
