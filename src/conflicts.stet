@@ -19,6 +19,8 @@ pub table Kind | label: Str {
   covered      | "read-write, covered"
   feeds        | "write-read"
   collides     | "write-write"
+  // Neither changes the record, but only one can commit if they overlap.
+  contends     | "touch-touch"
 }
 
 pub data Link { kind: Kind, from: Place, to: Place }
@@ -123,7 +125,7 @@ pub fn is_exposed(reader: Template, read_at: Size, writer: Template, write_at: S
   Meeting.of(read, written) is some(meeting) and not meeting.is_covered(reader, writer)
 }
 
-// A touch only counts as a read here. It changes no value, so nobody depends on its write.
+// A touch changes no value, so it counts as a read unless it meets another touch.
 pub fn kind_of_link(templates: [Template], from: Place, to: Place) -> Kind? {
   spec first = templates[from.template].steps[from.step].action
   spec second = templates[to.template].steps[to.step].action
@@ -143,6 +145,8 @@ pub fn kind_of_link(templates: [Template], from: Place, to: Place) -> Kind? {
     :feeds
   } else if may_share(start.may_write(), end.may_write()) {
     :collides
+  } else if start is :touch(a) and end is :touch(b) and may_match(a, b) {
+    :contends
   } else {
     none
   }
@@ -167,6 +171,15 @@ pub fn links(templates: [Template], start: Size, end: Size) -> List<Link> {
   var found = List<Link>()
   for from_step in 0..templates[start].steps.size {
     for to_step in 0..templates[end].steps.size {
+      invariant every link: Link {
+        if link.is_in(templates)
+            and link.from.template == start
+            and link.to.template == end
+            and (link.from.step, link.to.step) < (from_step, to_step) {
+          found.has(link)
+        }
+      }
+
       from = Place { template: start, step: from_step }
       to = Place { template: end, step: to_step }
       if kind_of_link(templates, from, to) is some(kind) { found.push(Link { kind, from, to }) }

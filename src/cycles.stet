@@ -238,7 +238,9 @@ fn closed(templates: [Template], first: Link, second: Link) -> Cycle {
   proved require is_exposed_link(templates, second, second.from.template, second.to.template)
   claim result.is_dangerous(templates) and result.first == first and result.second == second
 
-  if conflicts.links(templates, second.to.template, first.from.template).first() is some(direct) {
+  // Two touches don't put their runs in any order, so they'd explain nothing.
+  ways_back = conflicts.links(templates, second.to.template, first.from.template)
+  if ways_back.first_where(link => link.kind is not :contends) is some(direct) {
     return Cycle { first, second, way_back: [direct] }
   }
 

@@ -22,6 +22,16 @@ test "a cycle may come back through a second run of the template in the middle" 
     == ["t0 t1 t2 t1", "t0 t1 t2 t1"]
 }
 
+test "a cycle doesn't come back through two touches" {
+  bodies = [
+    "read v = x[a]; touch w = z[b]",
+    "read v = y[a]; write x[a] = v",
+    "write y[a] = 1; touch w = z[b]",
+  ]
+
+  expect routes(bodies) == ["t0 t1 t2 t1"]
+}
+
 test "exposed links that aren't in a row are harmless" {
   expect routes([]) == []
   expect routes(["read v = x[a]; write x[a] = v + 1", "read v = x[a]; read w = x[b]"]) == []

@@ -80,6 +80,7 @@ fn explain(templates: [Template], link: Link) -> Text {
     :exposed | :covered => ("reads", "overwrites")
     :feeds => ("writes", "reads")
     :collides => ("writes", "overwrites")
+    :contends => ("touches", "touches")
   }
 
   second = templates[link.to.template].name
