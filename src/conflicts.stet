@@ -116,6 +116,14 @@ fn Meeting.is_covered(self, reader: Template, writer: Template) -> Bool {
   })
 }
 
+// Whether one step's write or touch could cover a link at another step of its template. It can't if
+// its key has a variable that the other's lacks.
+pub fn may_cover(cover: Action, covered: Action) -> Bool {
+  ours = cover.reads() else cover.may_write() else return false
+  linked = covered.reads() else covered.may_write() else return false
+  ours.terms.all(term => term is :literal(_) or linked.terms.has(term))
+}
+
 // Whether these steps have an exposed link between them.
 pub fn is_exposed(reader: Template, read_at: Size, writer: Template, write_at: Size) -> Bool {
   require read_at < reader.steps.size and write_at < writer.steps.size

@@ -95,16 +95,33 @@ pub fn Exposure.of(templates: [Template]) -> Exposure {
   exposure
 }
 
-// Adds the links to and from a template that has changed.
-pub fn Exposure.add_links_of(edit self, templates: [Template], changed: Size) {
-  claim @has_grown_from(old self)
-  claim every other in 0..templates.size {
-    @has_seen(templates, changed, other) and @has_seen(templates, other, changed)
-  }
+// Adds the links to and from one step.
+pub fn Exposure.add_links_at(edit self, templates: [Template], place: Place) {
+  proved require place.is_in(templates)
+  require @incoming.size == templates.size and @outgoing.size == templates.size
+  claim @has_grown_from(old self) and @has_links_at(templates, place)
 
   for other in 0..templates.size {
-    @add_between(templates, changed, other)
-    @add_between(templates, other, changed)
+    if not @has_both_ends(place.template, other)
+        and exposed_from(templates, place, other) is some(link) {
+      @add(link)
+    }
+
+    if not @has_both_ends(other, place.template)
+        and exposed_to(templates, other, place) is some(link) {
+      @add(link)
+    }
+  }
+}
+
+pub spec fn Exposure.has_links_at(self, templates: [Template], place: Place) -> Bool {
+  place.is_in(templates) and every other, template in templates {
+    every step in 0..template.steps.size {
+      (not conflicts.is_exposed(templates[place.template], place.step, template, step)
+          or @has_both_ends(place.template, other))
+        and (not conflicts.is_exposed(template, step, templates[place.template], place.step)
+          or @has_both_ends(other, place.template))
+    }
   }
 }
 
@@ -122,7 +139,7 @@ pub fn Exposure.has_two_in_a_row(self) -> Bool {
   false
 }
 
-spec fn Exposure.has_grown_from(self, before: Exposure) -> Bool {
+pub spec fn Exposure.has_grown_from(self, before: Exposure) -> Bool {
   @incoming.size == before.incoming.size
     and @outgoing.size == before.outgoing.size
     and (every at, link in before.incoming { link is none or @incoming[at] is not none })
@@ -135,10 +152,18 @@ fn Exposure.add_between(edit self, templates: [Template], reader: Size, writer: 
   claim @has_grown_from(old self) and @has_seen(templates, reader, writer)
   claim if (old self).is_accurate(templates) { @is_accurate(templates) }
 
-  if @outgoing[reader] is not none and @incoming[writer] is not none { return }
-  link = exposed_between(templates, reader, writer) else return
-  if @outgoing[reader] is none { @outgoing[reader] = link }
-  if @incoming[writer] is none { @incoming[writer] = link }
+  if @has_both_ends(reader, writer) { return }
+  if exposed_between(templates, reader, writer) is some(link) { @add(link) }
+}
+
+// Whether a link from the one to the other would add nothing.
+fn Exposure.has_both_ends(self, reader: Size, writer: Size) -> Bool {
+  @outgoing.get(reader) is some(some(_)) and @incoming.get(writer) is some(some(_))
+}
+
+inline fn Exposure.add(edit self, link: Link) {
+  if @outgoing[link.from.template] is none { @outgoing[link.from.template] = link }
+  if @incoming[link.to.template] is none { @incoming[link.to.template] = link }
 }
 
 fn exposed_between(templates: [Template], reader: Size, writer: Size) -> Link? {
@@ -166,6 +191,23 @@ fn exposed_from(templates: [Template], read: Place, writer: Size) -> Link? {
   for step in 0..templates[writer].steps.size {
     if conflicts.is_exposed(templates[read.template], read.step, templates[writer], step) {
       return Link { kind: :exposed, from: read, to: Place { template: writer, step } }
+    }
+  }
+
+  none
+}
+
+fn exposed_to(templates: [Template], reader: Size, write: Place) -> Link? {
+  proved require reader < templates.size and write.is_in(templates)
+  claim (result is not none) == any step in 0..templates[reader].steps.size {
+    conflicts.is_exposed(templates[reader], step, templates[write.template], write.step)
+  }
+
+  claim if result is some(link) { is_exposed_link(templates, link, reader, write.template) }
+
+  for step in 0..templates[reader].steps.size {
+    if conflicts.is_exposed(templates[reader], step, templates[write.template], write.step) {
+      return Link { kind: :exposed, from: Place { template: reader, step }, to: write }
     }
   }
 

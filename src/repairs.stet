@@ -84,7 +84,8 @@ fn in_order_of_trial(touches: [Touch], written: [Template], found: [Cycle]) -> L
 }
 
 // Makes a touch a plain read again, unless that would open a dangerous cycle. Taking one back never
-// hides a link, so `exposure` only has to grow.
+// hides a link, so `exposure` only has to grow, and only at the steps that the touch may have
+// covered.
 fn take_back(edit repaired: List<Template>, edit exposure: Exposure, read: Place) {
   proved require read.is_in(repaired) and is_safe(repaired) and exposure.is_complete(repaired)
   claim is_safe(repaired) and exposure.is_complete(repaired)
@@ -93,8 +94,19 @@ fn take_back(edit repaired: List<Template>, edit exposure: Exposure, read: Place
   before = copy repaired[read.template]
   set_touched(edit repaired, read, false)
   var wider = copy exposure
-  wider.add_links_of(repaired, read.template)
-  prove wider.is_complete(repaired)
+  for at, step in before.steps {
+    invariant wider.has_grown_from(exposure)
+    invariant every earlier in 0..at {
+      not conflicts.may_cover(before.steps[read.step].action, before.steps[earlier].action)
+        or wider.has_links_at(repaired, Place { ..read, step: earlier })
+    }
+
+    if conflicts.may_cover(before.steps[read.step].action, step.action) {
+      wider.add_links_at(repaired, Place { ..read, step: at })
+    }
+  }
+
+  proof no_other_link_is_new(old repaired, repaired, read, wider)
   if wider.has_two_in_a_row() { repaired[read.template] = before } else { exposure = wider }
 }
 

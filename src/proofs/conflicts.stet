@@ -87,3 +87,28 @@ pub proof fn exposed_link_feeds_back(templates: [Template], link: Link) {
     prove may_match(read, written) and may_match(written, read)
   }
 }
+
+// Whether this step is unchanged, and so is each step that could cover its links.
+pub spec fn keeps_covers(before: Template, after: Template, at: Int) -> Bool {
+  0 <= at < before.steps.size
+    and before.steps.size == after.steps.size
+    and identical(before.steps[at], after.steps[at])
+    and every other, step in before.steps {
+      identical(step, after.steps[other]) or not may_cover(step.action, before.steps[at].action)
+    }
+}
+
+// A covered link stays covered, whatever happens to the steps that couldn't cover it.
+pub proof fn link_stays_covered(
+  reader: Template,
+  new_reader: Template,
+  read_at: Size,
+  writer: Template,
+  new_writer: Template,
+  write_at: Size,
+) {
+  require keeps_covers(reader, new_reader, read_at) and keeps_covers(writer, new_writer, write_at)
+  claim if is_exposed(new_reader, read_at, new_writer, write_at) {
+    is_exposed(reader, read_at, writer, write_at)
+  }
+}

@@ -54,3 +54,39 @@ proof fn touching_all_is_safe(written: [Template], touched: [Template], touches:
     }
   }
 }
+
+// Why taking back a touch only calls for a new look at the steps that it may have covered.
+proof fn no_other_link_is_new(
+  before: [Template],
+  after: [Template],
+  read: Place,
+  exposure: Exposure,
+) {
+  require is_set(before, after, read, false) and exposure.is_complete(before)
+  require every at in 0..before[read.template].steps.size {
+    place = Place { ..read, step: at }
+    not conflicts.may_cover(action_at(before, read), action_at(before, place))
+      or exposure.has_links_at(after, place)
+  }
+
+  claim exposure.is_complete(after)
+
+  prove every a in 0..after.size {
+    every b in 0..after.size {
+      every read_at in 0..after[a].steps.size {
+        every write_at in 0..after[b].steps.size {
+          if conflicts.is_exposed(after[a], read_at, after[b], write_at) {
+            exposure.outgoing[a] is not none and exposure.incoming[b] is not none
+          }
+        }
+      }
+    }
+  } by {
+    touch = action_at(before, read)
+    if not (a == read.template and conflicts.may_cover(touch, before[a].steps[read_at].action))
+        and not (b == read.template
+          and conflicts.may_cover(touch, before[b].steps[write_at].action)) {
+      conflicts.link_stays_covered(before[a], after[a], read_at, before[b], after[b], write_at)
+    }
+  }
+}
