@@ -139,7 +139,7 @@ pub fn Exposure.has_two_in_a_row(self) -> Bool {
   false
 }
 
-pub spec fn Exposure.has_grown_from(self, before: Exposure) -> Bool {
+spec fn Exposure.has_grown_from(self, before: Exposure) -> Bool {
   @incoming.size == before.incoming.size
     and @outgoing.size == before.outgoing.size
     and (every at, link in before.incoming { link is none or @incoming[at] is not none })

@@ -95,7 +95,6 @@ fn take_back(edit repaired: List<Template>, edit exposure: Exposure, read: Place
   set_touched(edit repaired, read, false)
   var wider = copy exposure
   for at, step in before.steps {
-    invariant wider.has_grown_from(exposure)
     invariant every earlier in 0..at {
       not conflicts.may_cover(before.steps[read.step].action, before.steps[earlier].action)
         or wider.has_links_at(repaired, Place { ..read, step: earlier })
