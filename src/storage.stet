@@ -147,6 +147,11 @@ fn append(folder: io.Folder, head: Head, entry: Entry) -> Head {
   claim if succeeds { io.File.write_at returned _ }
   claim after io.File.write_at returned _ { io.File.sync called }
 
+  // The new head takes in the whole entry, and nothing after it.
+  claim if succeeds {
+    result.generation == head.generation and result.size == head.size + bytes.encode(entry).size
+  }
+
   encoded = bytes.encode(entry)
   log = folder.open_to_write(head.log_name())
   log.resize(head.size)
@@ -182,6 +187,10 @@ fn log_name(generation: Int) -> Text { "log-{generation}" }
 
 // The file begins with a checksum of the rest.
 fn save_head(folder: io.Folder, head: Head) {
+  claim before io.Folder.save(_, name, contents) {
+    name == "head" and contents.size >= 4 and contents[4..] == bytes.encode(head)
+  }
+
   encoded = bytes.encode(head)
   folder.save("head", concat([crc.crc32c(0, encoded).le_bytes(), encoded]))
 }
