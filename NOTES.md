@@ -6,10 +6,20 @@
   both could commit while overlapping, which they can't if they're sure to write a common record.
   The analysis looks at keys and not at values, and at each link by itself. So it may flag a cycle
   that no real run completes, as when one link needs a script's `a` to be 1 and the next needs 2.
+  The commonest case is a script that reads a record and writes it back with a `when`. It gets a
+  touch, so a session that writes nothing can lose a conflict. Should such scripts be left alone?
+- **What counts as matching an order?** Each read has to see the same write, and each record's
+  writes have to keep their order. So without the repairs, "No one-at-a-time order fits" is said
+  even if equal values hide the anomaly, or if swapping two writes that nobody saw would do. Trying
+  every order could tell, but only for a few sessions.
+- **Should a rolled-back session's output be printed?** It is. But rule 1 is about sessions that
+  commit, so what one read or showed may fit no order, even with the repairs.
 - **Which reads are chosen?** The spec doesn't say. Templates that only read are never changed, and
   no dummy write is kept that the others make needless. That isn't always the fewest possible.
 - **When is a commit durable?** All of a command's commits reach the disk together, before any is
   reported. So after a crash, a file of sessions has either run completely or not at all.
+- **Is an old `head` damage?** If that file alone is put back from a backup, and its log is still
+  there, the store goes back to that time without a warning. The next save drops the later commits.
 
 ## Rules that must always hold
 1. The committed runs of my repaired scripts always match some one-at-a-time order.
@@ -27,10 +37,6 @@
   `none` in it fits nothing.
 - A write with a `when` can cause a conflict, but isn't counted on to prevent one.
 - Cycles are named C1, C2 and so on. Only enough are listed to show each read that's part of any.
-- Rule 1 is about sessions that commit. What a rolled-back session read or showed is printed, but
-  may fit no order.
-- "No one-at-a-time order fits" goes by which writes each read saw. It's said even if equal values
-  happen to hide the anomaly.
 - A wrong kind of value, an overflow, a division by 0 or `none` in a key rolls back only that
   session, and the command still exits with 0. Division rounds toward 0, and `<` takes only numbers.
 - A session that's still open at the end of the file is rolled back. The later lines of a call that

@@ -39,6 +39,12 @@ test "each link of a cycle is judged by itself" {
   expect touched(templates_of(bodies)) == ["t1:0"]
 }
 
+// No run of either alone has an anomaly, but it takes the values to see that.
+test "a write's condition, and two names for one value, aren't looked into" {
+  expect touched(templates_of(["read v = x[a]; write x[a] = v - 1 when v > 0"])) == ["t0:0"]
+  expect touched(templates_of(["let k = a; read v = x[a]; write x[k] = v - 1"])) == ["t0:1"]
+}
+
 // What's dangerous is decided by trying real keys. Returns the number of touches.
 fn check_repair(sketches: [Sketch]) -> Int {
   source = sketched_source(sketches)

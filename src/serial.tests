@@ -44,6 +44,16 @@ test "a reader can turn two harmless writers into a cycle" {
     == "q saw_write x[1]; r missed_write x[2]; p missed_write x[1]"
 }
 
+// Running r, p, q and s would show the same and leave the same, but it swaps two writes of x[3].
+test "each record's writes keep their order, even if nobody sees them" {
+  set = templates_of([bodies[0], bodies[2], "write x[a] = 0; write x[b] = 0"])
+  text = "p begin t0(1, 2)\nq run t2(1, 3)\nr run t0(2, 3)\np commit\ns run t1(3, 7)"
+  (base, schedule) = (records_of(start), schedules.parse(text, set))
+  outcome = sessions.play(base, set, schedule)
+  expect judge(base, set, schedule, outcome) is :cycle(_)
+  expect replays(base, set, schedule, outcome, [1, 2, 0, 3])
+}
+
 test "the replay rejects other records, other output, and a call that's left out or repeated" {
   expect is_replayed("p run t2(1, 5); q run t2(1, 6)", [0, 1])
   expect not is_replayed("p run t2(1, 5); q run t2(1, 6)", [1, 0])
