@@ -101,6 +101,7 @@ pub fn Storage.save(take self, changes: [Change]) {
   claim before append(_, head, entry) { (old self).is_changed_by(head, entry, changes) }
   claim before save_head(_, head) { last append returned head }
   claim before remove_earlier_logs(_, kept) { last save_head(_, kept) returned _ }
+  claim before io.Folder.remove(_, _) { save_head returned _ }
 
   // The folder may hold the user's files too, so a save only removes logs that the store has used.
   claim before io.Folder.remove(_, name) {
