@@ -1,40 +1,46 @@
 # Notes
 
 ## Open questions about the spec
-- **Which cycles are dangerous?** A script can overlap with itself, so a cycle may pass through a
-  template more than once. A link where one script reads what another overwrites only counts if
-  both could commit while overlapping, which they can't if they're sure to write a common record.
-  The analysis looks at keys and not at values, and at each link by itself. So it may flag a cycle
-  that no real run completes, as when one link needs a script's `a` to be 1 and the next needs 2.
-  The commonest case is a script that reads a record and writes it back with a `when`. It gets a
-  touch, so a session that writes nothing can lose a conflict. Should such scripts be left alone?
-- **What counts as matching an order?** Each read has to see the same write, and each record's
-  writes have to keep their order. So without the repairs, "No one-at-a-time order fits" is said
-  even if equal values hide the anomaly, or if swapping two writes that nobody saw would do. Trying
-  every order could tell, but only for a few sessions.
-- **Should a rolled-back session's output be printed?** It is. But rule 1 is about sessions that
-  commit, so what one read or showed may fit no order, even with the repairs.
-- **Which reads are chosen?** The spec doesn't say. Templates that only read are never changed, and
-  no dummy write is kept that the others make needless. That isn't always the fewest possible.
-- **When is a commit durable?** All of a command's commits reach the disk together, before any is
-  reported. So after a crash, a file of sessions has either run completely or not at all.
-- **Is an old `head` damage?** If that file alone is put back from a backup, and its log is still
-  there, the store goes back to that time without a warning. The next save drops the later commits.
+None.
 
 ## Rules that must always hold
-1. The committed runs of my repaired scripts always match some one-at-a-time order.
+1. The committed runs of my repaired scripts always match some one-at-a-time order, even when
+   records come and go under a total.
 2. If my scripts have no dangerous cycle, they're left unchanged.
-3. An added write never alters a value, and never creates or removes a record.
+3. An added write never alters a value, and never creates or removes a record. Nor does a touched
+   total.
 4. Each added write names a dangerous cycle that its read is part of.
 5. A session sees the records as they were when it began, plus its own writes. Of two overlapping
    sessions that write one record, only the first to commit does so.
 6. A commit that was reported survives a crash or a power cut, and none is ever half saved. Damaged
    files are refused, and never read as other records.
+7. A total is exactly what I'd get by reading every fitting record in that session at that step.
 
 ## Other rules that a user would notice
+- A script can overlap with itself, so a cycle may pass through a template more than once.
+- The analysis looks at keys and not at values, and at each link by itself, so it may flag a cycle
+  that no real run completes. A script that reads a record and writes it back with a `when` may get
+  a touch, and then a session that writes nothing can lose a conflict.
+- Templates that only read are never changed, and no touch is kept that the others make needless.
+  The touches needn't be the fewest possible.
+- An order fits if each read sees the same write, and each record's writes keep their sequence. So
+  without the repairs, "No one-at-a-time order fits" is said even if equal values hide the anomaly,
+  or if swapping two writes that nobody saw would do.
+- A rolled-back session's output is printed, though it may fit no order, even with the repairs.
+- A file's commits are saved together, before any is reported. So after a crash, a file of sessions
+  has either run completely or not at all.
+- An old `head` isn't damage. If that file alone is put back, and its log is still there, the store
+  goes back to that time without a warning, and the next save drops the later commits.
 - Conflicts are found at commit. Nobody waits, and a touch conflicts even on a missing record.
 - Two steps are only linked if one key could fit both. `x[a, a]` is never `x[1, 2]`, and a key with
   `none` in it fits nothing.
+- A total counts as a read of every key that fits, whether or not a record is there, and a touched
+  total as a touch of those keys and no others. The verdict on a run names the single record.
+- The loser of a conflict is told its own earliest write or touch that clashed, which may be a total.
+- `count`, `sum`, `min` and `max` only begin a total if a table's name follows, so they can still be
+  names. A total with no `*`, or a `*` in any other key, is a mistake.
+- A `sum`, `min` or `max` that meets values which aren't numbers is rolled back for the first in
+  `dump`'s order. Only a sum's exact result can overflow.
 - A write with a `when` can cause a conflict, but isn't counted on to prevent one.
 - Cycles are named C1, C2 and so on. Only enough are listed to show each read that's part of any.
 - A wrong kind of value, an overflow, a division by 0 or `none` in a key rolls back only that
