@@ -1,5 +1,6 @@
 import random
-import ./records { Records }
+import ./records { Key, Records, Value }
+import ./spans { Part, Shapes, Span }
 import ./templates { Template }
 
 pub const bank: Str = embed "../examples/bank.templates"
@@ -96,4 +97,24 @@ pub fn records_of(text: Str) -> Frozen<Records> {
   }
 
   Frozen.of(found)
+}
+
+// The key with these parts in the table t.
+pub fn key_with(parts: [Int]) -> Key {
+  Key { table_name: "t", parts: parts.map(part => Value.number(part)) }
+}
+
+// A span of the table t, from its numbers and stars with spaces between them, as in "1 *".
+pub fn span_of(parts: Str) -> Span {
+  Span {
+    table_name: "t",
+    parts: parts.words()
+      .map(word => if word.to_int() is some(n) { Part.exactly(:number(n)) } else { :star }),
+  }
+}
+
+pub fn shapes_of(all: [Span]) -> Shapes {
+  var shapes = Shapes()
+  for span in all { shapes.add(span.table_name, span.stars()) }
+  shapes
 }
