@@ -116,7 +116,7 @@ fn combine(operator: Operator, left: Value, right: Value) -> Value {
   }
 }
 
-fn fitted(exact: i128) -> Value {
+pub fn fitted(exact: i128) -> Value {
   :number(Int.of(exact) else fail Fault { message: "{exact} doesn't fit in 64 bits" })
 }
 
@@ -125,9 +125,13 @@ fn as_flag(value: Value) -> Bool {
   flag
 }
 
-fn as_number(value: Value) -> Int {
-  :number(number) = value else fail Fault { message: "expected a number, but got {value}" }
+pub fn as_number(value: Value) -> Int {
+  :number(number) = value else fail not_a_number(value)
   number
+}
+
+pub fn not_a_number(value: Value) -> Fault {
+  Fault { message: "expected a number, but got {value}" }
 }
 
 fn as_divisor(value: Value) -> Int {
