@@ -1,5 +1,7 @@
 // Snapshot isolation in memory: every version of each record, and the rule for who may commit.
+import ./key_index { KeyIndex }
 import ./records { Change, Key, Records, Value }
+import ./spans { Shapes, Span }
 
 // A count of commits. The snapshot at time n sees the first n of them.
 pub type Time = Int
@@ -23,16 +25,23 @@ type History { versions: List<Version> = [], last_written: Time = 0 }
 pub type Store {
   pub readonly base: Frozen<Records>,
   histories: Map<Key, History>,
+  index: KeyIndex,
   pub readonly now: Time,
 }
   claim @now >= 0
   claim every _, history in @histories { history.last_written <= @now }
+  claim every key: Key {
+    if @base.has(key) or @histories.has(key) { @index.lists(key) }
+  }
   claim every method { identical(@base, old @base) }
 
-pub fn Store.new(take base: Frozen<Records>) -> Store {
+// It can only be asked about spans of these shapes.
+pub fn Store.new(take base: Frozen<Records>, take shapes: Shapes = Shapes()) -> Store {
   claim every key: Key { result.value_at(key, 0) == records.value_in(base, key) }
 
-  Store { base, histories: Map(), now: 0 }
+  var index = KeyIndex(shapes)
+  for key, _ in base { index.add(key) }
+  Store { base, histories: Map(), index, now: 0 }
 }
 
 // The record's value in the snapshot at that time.
@@ -42,6 +51,36 @@ pub fn Store.value_at(self, key: Key, snapshot: Time) -> Value {
   }
 
   records.value_in(@base, key)
+}
+
+// The records that fit the span, in the snapshot at that time.
+pub fn Store.records_in(self, span: Span, snapshot: Time) -> Records {
+  require @index.shapes.has(span)
+  claim every key: Key { span.selects(result, key, @value_at(key, snapshot)) }
+
+  keys = @index.keys_in(span)
+  prove every key: Key {
+    if span.covers(key) and @value_at(key, snapshot) is not :absent { keys.has(key) }
+  } by {
+    prove @base.has(key) or @histories.has(key)
+    prove @index.lists(key)
+  }
+
+  var found = Records()
+  for at, key in keys {
+    invariant every other: Key {
+      if keys[..at].has(other) {
+        span.selects(found, other, @value_at(other, snapshot))
+      } else {
+        not found.has(other)
+      }
+    }
+
+    value = @value_at(key, snapshot)
+    if value is not :absent { found[key] = value }
+  }
+
+  found
 }
 
 // When a commit last put or touched the record, or 0 if none has.
@@ -80,7 +119,14 @@ pub fn Store.commit(edit self, snapshot: Time, writes: Writes) -> Key? {
   }
 
   @now += 1
-  for key, write in writes { @histories.get_or_insert(key, History {}).add(@now, write) }
+  for key, write in writes {
+    if @index.shapes.has_table(key.table_name) and not (@base.has(key) or @histories.has(key)) {
+      @index.add(key)
+    }
+
+    @histories.get_or_insert(key, History {}).add(@now, write)
+  }
+
   none
 }
 

@@ -1,3 +1,5 @@
+import ./helpers { key_with, records_of, shapes_of, span_of }
+
 // Few keys and values, so that transactions often collide.
 type Slot = Int where 0 <= it < 3
 type Content = Int where 0 <= it < 3
@@ -51,4 +53,20 @@ test "touching a missing record leaves it missing, and still stops a later write
   expect store.commit(0, Map.of_pairs([(key_of(0), Write.put(:number(1)))])) == key_of(0)
   expect store.value_at(key_of(0), store.now) == :absent
   expect store.changes() == []
+}
+
+test "a span has the records that fit it in each snapshot, as they come and go" {
+  (row, column) = (span_of("1 *"), span_of("* 2"))
+  base = records_of("t[1, 1] = 1; t[1, 2] = 2; t[2, 2] = 3; t[1] = 4; t[1, 2, 3] = 5; u[1, 2] = 6")
+  var store = Store.new(base, shapes_of([row, column]))
+  for (parts, value) in [([1, 2], 0), ([1, 3], 7), ([1, 2], 8)] {
+    writes = Map.of_pairs([(key_with(parts), Write.put(value_of(value)))])
+    expect store.commit(store.now, writes) is none
+  }
+
+  expect store.records_in(row, 0) == records_of("t[1, 1] = 1; t[1, 2] = 2").value
+  expect store.records_in(row, 2) == records_of("t[1, 1] = 1; t[1, 3] = 7").value
+  expect store.records_in(row, 3) == records_of("t[1, 1] = 1; t[1, 2] = 8; t[1, 3] = 7").value
+  expect store.records_in(column, 1) == records_of("t[2, 2] = 3").value
+  expect store.records_in(span_of("9 *"), 3).is_empty()
 }

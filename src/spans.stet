@@ -1,5 +1,5 @@
 // The keys that a total covers, as in `ledger["ann", *]`.
-import ./records { Key, Value }
+import ./records { Key, Records, Value }
 
 // A `star` stands for any one value.
 pub type Part = star | exactly(Value)
@@ -33,6 +33,11 @@ pub fn Span.fits(self, key: Key) -> Bool {
   true
 }
 
+// Whether `found` has this record just if it exists and fits.
+pub spec fn Span.selects(self, found: Records, key: Key, value: Value) -> Bool {
+  if @covers(key) and value is not :absent { found.get(key) == value } else { not found.has(key) }
+}
+
 pub spec fn Span.has_stars(self, stars: [Bool]) -> Bool {
   stars.size == @parts.size and every at, part in @parts { stars[at] == (part is :star) }
 }
@@ -60,6 +65,14 @@ pub fn Shapes.of_table(self, table_name: Str) -> [Stars] {
 pub spec fn Shapes.include(self, span: Span) -> Bool {
   any stars in @of_table(span.table_name) { span.has_stars(stars) }
 }
+
+pub fn Shapes.has(self, span: Span) -> Bool {
+  claim result == @include(span)
+
+  @of_table(span.table_name).has(span.stars())
+}
+
+pub fn Shapes.has_table(self, table_name: Str) -> Bool { not @of_table(table_name).is_empty() }
 
 // The spans of these shapes that the key fits.
 pub fn Shapes.around(self, key: Key) -> List<Span> {
