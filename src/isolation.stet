@@ -29,7 +29,8 @@ pub spec fn first_to_commit_wins(trace: [TraceEntry]) -> Bool {
     :committed => every key: Key {
       not (has_written(earlier, last.call, key) and is_overtaken(earlier, last.call, key))
     }
-    :lost(key) => has_written(earlier, last.call, key) and is_overtaken(earlier, last.call, key)
+    :lost(:record(key)) =>
+      has_written(earlier, last.call, key) and is_overtaken(earlier, last.call, key)
     else => true
   }
 }

@@ -2,7 +2,7 @@
 import ./isolation
 import ./records { Change, Key, Records, Value }
 import ./schedules { Call, Move, Schedule }
-import ./snapshots { Store }
+import ./snapshots { Clash, Store }
 import ./templates { Template }
 import ./transactions { Effect, Stop, Transaction }
 
@@ -11,8 +11,8 @@ pub type Happening =
   | did(Effect)
   | committed
   | stopped(Stop)
-  // Another session wrote this record first.
-  | lost(Key)
+  // Another session wrote this first.
+  | lost(Clash)
   | aborted
 
 pub data TraceEntry { call: Size, happening: Happening }
@@ -86,7 +86,7 @@ type Engine {
   claim @commits.size == @store.now
   claim are_whole_runs(@commits, @templates, @calls) and are_isolated(@commits)
   claim every position, commit in @commits {
-    every key, _ in commit.transaction.writes { @store.last_written(key) > position }
+    every key, _ in commit.transaction.writes { @store.is_written_since(key, position) }
   }
   claim every key: Key {
     @store.value_at(key, @store.now) == value_after(@commits, @store.base, key)
@@ -106,7 +106,7 @@ type Engine {
   }
   claim every id, transaction in @open {
     every key: Key {
-      (@store.last_written(key) > transaction.snapshot) == isolation.is_overtaken(@trace, id, key)
+      @store.is_written_since(key, transaction.snapshot) == isolation.is_overtaken(@trace, id, key)
     }
   }
   claim every method {
@@ -192,8 +192,8 @@ fn Engine.commit(edit self, id: Size) {
   proved require @has_no_steps_left(id)
 
   transaction = @open.swap_remove(id) else return
-  if @store.commit(transaction.snapshot, transaction.writes) is some(key) {
-    note(edit @trace, id, :lost(key))
+  if @store.commit(transaction.snapshot, transaction.writes) is some(clash) {
+    note(edit @trace, id, :lost(clash))
   } else {
     @commits.push(Commit { call: id, transaction })
     note(edit @trace, id, :committed)

@@ -1,6 +1,7 @@
 // Snapshot isolation in memory: every version of each record, and the rule for who may commit.
 import ./key_index { KeyIndex }
 import ./records { Change, Key, Records, Value }
+import ./span_touches { SpanTouches }
 import ./spans { Shapes, Span }
 
 // A count of commits. The snapshot at time n sees the first n of them.
@@ -10,6 +11,26 @@ pub type Time = Int
 pub type Write = put(Value) | touch
 
 pub type Writes = Map<Key, Write>
+
+// A dummy write of every key that fits. It came after that many of the transaction's `Writes`.
+pub data TouchedSpan { span: Span, writes_before: Size }
+
+// The write or touch for which a commit was refused.
+pub type Clash = record(Key) | span(Span)
+
+pub Clash is Shown {
+  fn text(self) -> Text {
+    match self {
+      :record(key) => key.text()
+      :span(span) => span.text()
+    }
+  }
+}
+
+// Whether a transaction with these writes and touched spans writes or touches the key.
+pub spec fn takes_in(writes: Writes, touched: [TouchedSpan], key: Key) -> Bool {
+  writes.has(key) or any touch in touched { touch.span.covers(key) }
+}
 
 pub data Version { time: Time, value: Value }
 
@@ -26,9 +47,10 @@ pub type Store {
   pub readonly base: Frozen<Records>,
   histories: Map<Key, History>,
   index: KeyIndex,
+  touches: SpanTouches,
   pub readonly now: Time,
 }
-  claim @now >= 0
+  claim @now >= 0 and @touches.now <= @now
   claim every _, history in @histories { history.last_written <= @now }
   claim every key: Key {
     if @base.has(key) or @histories.has(key) { @index.lists(key) }
@@ -41,7 +63,7 @@ pub fn Store.new(take base: Frozen<Records>, take shapes: Shapes = Shapes()) -> 
 
   var index = KeyIndex(shapes)
   for key, _ in base { index.add(key) }
-  Store { base, histories: Map(), index, now: 0 }
+  Store { base, histories: Map(), index, touches: SpanTouches(shapes), now: 0 }
 }
 
 // The record's value in the snapshot at that time.
@@ -83,19 +105,35 @@ pub fn Store.records_in(self, span: Span, snapshot: Time) -> Records {
   found
 }
 
-// When a commit last put or touched the record, or 0 if none has.
-pub fn Store.last_written(self, key: Key) -> Time { @histories.get(key)?.last_written else 0 }
+// Whether a commit after that time has put or touched the record, or touched a span that it fits.
+pub spec fn Store.is_written_since(self, key: Key, since: Time) -> Bool {
+  @is_record_written(key, since) or @touches.is_touched_since(key, since)
+}
 
-// Commits the writes of a transaction that began at `snapshot`. If another has since written one of
-// the same records, it commits nothing and returns that record's key.
-pub fn Store.commit(edit self, snapshot: Time, writes: Writes) -> Key? {
+// Commits the writes and touches of a transaction that began at `snapshot`. If another has since
+// written or touched one of the same keys, it commits nothing and returns the earliest that
+// clashed.
+pub fn Store.commit(
+  edit self,
+  snapshot: Time,
+  writes: Writes,
+  touched: [TouchedSpan] = [],
+) -> Clash? {
   // The first to commit wins, and nobody else is refused.
-  claim (result is none) == every key, _ in writes { (old self).last_written(key) <= snapshot }
-  claim if result is some(key) { writes.has(key) and (old self).last_written(key) > snapshot }
+  claim if result is none {
+    every key: Key {
+      not (takes_in(writes, touched, key) and (old self).is_written_since(key, snapshot))
+    }
+  }
+
+  claim if result is some(clash) { (old self).is_clash(clash, snapshot, writes, touched) }
   claim if result is none { @now == old @now + 1 } else { identical(self, old self) }
   claim every key: Key {
-    @last_written(key)
-      == if result is none and writes.has(key) { @now } else { (old self).last_written(key) }
+    every since: Time {
+      @is_written_since(key, since)
+        == ((old self).is_written_since(key, since)
+          or (result is none and takes_in(writes, touched, key) and since < @now))
+    }
   }
 
   // Earlier snapshots never change.
@@ -114,11 +152,9 @@ pub fn Store.commit(edit self, snapshot: Time, writes: Writes) -> Key? {
     }
   }
 
-  for key, _ in writes {
-    if @last_written(key) > snapshot { return key }
-  }
-
+  if @first_clash(snapshot, writes, touched) is some(clash) { return clash }
   @now += 1
+  for touch in touched { @touches.add(touch.span, @now) }
   for key, write in writes {
     if @index.shapes.has_table(key.table_name) and not (@base.has(key) or @histories.has(key)) {
       @index.add(key)
@@ -128,6 +164,53 @@ pub fn Store.commit(edit self, snapshot: Time, writes: Writes) -> Key? {
   }
 
   none
+}
+
+// Whether it's one of these writes or touches, and has a key that was written after the snapshot.
+pub spec fn Store.is_clash(
+  self,
+  clash: Clash,
+  snapshot: Time,
+  writes: Writes,
+  touched: [TouchedSpan],
+) -> Bool {
+  match clash {
+    :record(key) => writes.has(key) and @is_written_since(key, snapshot)
+    :span(span) => {
+      (any touch in touched { touch.span == span })
+        and any key: Key { span.covers(key) and @is_written_since(key, snapshot) }
+    }
+  }
+}
+
+fn Store.first_clash(self, snapshot: Time, writes: Writes, touched: [TouchedSpan]) -> Clash? {
+  claim if result is some(clash) { @is_clash(clash, snapshot, writes, touched) }
+  claim if result is none {
+    every key: Key {
+      not (takes_in(writes, touched, key) and @is_written_since(key, snapshot))
+    }
+  }
+
+  late_touch = touched.first_where(touch => @is_span_written(touch.span, snapshot))
+  var position = 0
+  for key, _ in writes {
+    if late_touch is some(touch) and touch.writes_before <= position { break }
+    if @is_record_written(key, snapshot) or @touches.has_key(key, snapshot) { return :record(key) }
+    position += 1
+  }
+
+  :span((try late_touch).span)
+}
+
+fn Store.is_record_written(self, key: Key, since: Time) -> Bool {
+  @histories.get(key) is some(history) and history.last_written > since
+}
+
+fn Store.is_span_written(self, span: Span, since: Time) -> Bool {
+  require @index.shapes.has(span)
+  claim result == any key: Key { span.covers(key) and @is_written_since(key, since) }
+
+  @touches.overlaps(span, since) or @index.keys_in(span).any(key => @is_record_written(key, since))
 }
 
 // How the newest records differ from those that the store began with, in order of their keys.

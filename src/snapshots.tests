@@ -50,7 +50,7 @@ test "a store agrees with keeping a full copy after each commit" (attempts: List
 test "touching a missing record leaves it missing, and still stops a later writer" {
   var store = Store.new(Frozen.of(Records()))
   expect store.commit(0, Map.of_pairs([(key_of(0), Write.touch)])) is none
-  expect store.commit(0, Map.of_pairs([(key_of(0), Write.put(:number(1)))])) == key_of(0)
+  expect store.commit(0, Map.of_pairs([(key_of(0), Write.put(:number(1)))])) == :record(key_of(0))
   expect store.value_at(key_of(0), store.now) == :absent
   expect store.changes() == []
 }
@@ -69,4 +69,55 @@ test "a span has the records that fit it in each snapshot, as they come and go" 
   expect store.records_in(row, 3) == records_of("t[1, 1] = 1; t[1, 2] = 8; t[1, 3] = 7").value
   expect store.records_in(column, 1) == records_of("t[2, 2] = 3").value
   expect store.records_in(span_of("9 *"), 3).is_empty()
+}
+
+// t[1, 1] is 1, and totals may cover a row or a column.
+fn grid() -> Store {
+  Store.new(records_of("t[1, 1] = 1"), shapes_of([span_of("1 *"), span_of("* 1")]))
+}
+
+// Commits from the first snapshot, and returns what clashed. Each step is a write of a key or a
+// touch of a span, as in "1 2; 1 *".
+fn Store.attempt(edit self, steps: Str) -> Text {
+  var writes = Writes(), touched = List<TouchedSpan>()
+  for step in steps.split(';') {
+    if step.contains("*") {
+      touched.push(TouchedSpan { span: span_of(step), writes_before: writes.size })
+    } else {
+      writes[key_with(step.words().filter_map(word => word.to_int()))] = :put(:number(9))
+    }
+  }
+
+  if @commit(0, writes, touched) is some(clash) { clash.text() } else { "nothing" }
+}
+
+fn second_clashes_on(first: Str, second: Str) -> Text {
+  var store = grid()
+  expect store.attempt(first) == "nothing"
+  store.attempt(second)
+}
+
+test "a touched span clashes with whatever shares a key with it, whichever commits first" {
+  other = each("1 1", "1 5", "1 *", "* 5")
+  expect second_clashes_on(other, "1 *") == "t[1, *]"
+  expect second_clashes_on("1 *", other) == "{span_of(other)}"
+}
+
+test "it clashes with nothing else" {
+  other = each("2 1", "2 *", "1", "1 1 1")
+  expect second_clashes_on(other, "1 *") == "nothing"
+  expect second_clashes_on("1 *", other) == "nothing"
+}
+
+test "the loser is told its earliest write or touch that clashed" {
+  expect second_clashes_on("1 2", "3 3; 1 *; 1 2") == "t[1, *]"
+  expect second_clashes_on("1 2", "3 3; 1 2; 1 *") == "t[1, 2]"
+  expect second_clashes_on("1 2", "1 3; 2 *; * 2; 1 *") == "t[*, 2]"
+}
+
+test "a touched span changes no record" {
+  var store = grid()
+  expect store.attempt("1 *; * 7") == "nothing"
+  expect store.changes() == []
+  expect store.records_in(span_of("1 *"), store.now) == records_of("t[1, 1] = 1").value
 }

@@ -32,7 +32,7 @@ fn happening_text(happening: Happening, call: Call, template: Template) -> Text 
     :did(effect) => effect_text(effect, template)
     :committed => "committed"
     :stopped(stop) => "rolled back: {stop}"
-    :lost(key) => "rolled back: another session wrote {key} first"
+    :lost(clash) => "rolled back: another session wrote {clash} first"
     :aborted => "rolled back: it wasn't asked to commit"
   }
 }
