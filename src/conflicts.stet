@@ -61,6 +61,24 @@ spec fn interfere(first: Action, second: Action) -> Bool {
     or (first is :touch(_) and second is :touch(_))
 }
 
+// Whether each is a variable of the action's key, at a place where this template has no star.
+pub spec fn are_anchors(terms: [Term], action: Action, template: Template) -> Bool {
+  pattern = pattern_of(action) else return false
+  every term in terms {
+    term is :variable(_) and any at in 0..pattern.terms.size {
+      pattern.terms[at] == term and not has_star(template, pattern.table_name, at)
+    }
+  }
+}
+
+spec fn has_star(template: Template, table_name: Str, at: Int) -> Bool {
+  any step in template.steps {
+    pattern_of(step.action) is some(pattern)
+      and pattern.table_name == table_name
+      and pattern.terms.get(at) is some(:star)
+  }
+}
+
 spec fn pattern_of(action: Action) -> Pattern? { action.reads() else action.may_write() }
 
 // Two runs, in which our `read` and their `written` name the same record. `common` says what that
@@ -86,15 +104,17 @@ pub fn may_match(a: Pattern, b: Pattern) -> Bool {
   Meeting.of(a, b) is not none
 }
 
-// What a term of the run that has this pattern must be, or none if it could be anything.
+// What a constant or a variable of the run that has this pattern must be, or none if it could be
+// anything.
 fn Meeting.fixes(self, term: Term, pattern: Pattern) -> read Term? {
   if term is :literal(_) { term } else { @common.get(try pattern.terms.find(term)) }
 }
 
-// Whether a pattern of our run must name the same record as one of theirs.
+// Whether a pattern of our run must share a key with one of theirs.
 fn Meeting.must_match(self, ours: Pattern, theirs: Pattern) -> Bool {
   if ours.table_name != theirs.table_name or ours.terms.size != theirs.terms.size { return false }
   for at, term in ours.terms {
+    if term is :star or theirs.terms[at] is :star { continue }
     fixed = @fixes(term, @read) else return false
     if @fixes(theirs.terms[at], @written) != fixed { return false }
   }
@@ -105,23 +125,64 @@ fn Meeting.must_match(self, ours: Pattern, theirs: Pattern) -> Bool {
 // Whether the two runs have to write a common record, if they commit. `written` counts even if its
 // write has a condition, since it's the cause of the conflict.
 fn Meeting.is_covered(self, reader: Template, writer: Template) -> Bool {
+  if @is_covered_with(reader, writer, []) { return true }
+  stars = stars_in(writer)
+  not stars.is_empty() and @is_covered_with(reader, writer, stars)
+}
+
+// Only a star can be matched with a variable that the read lacks. So this skips each write of ours
+// that would need some other star than these, or a long template would be slow.
+fn Meeting.is_covered_with(self, reader: Template, writer: Template, stars: [Star]) -> Bool {
   reader.steps.any(our_step => {
     ours = our_step.action.surely_writes() else return false
+    for at, term in ours.terms {
+      if is_anchor(ours, at, stars) and not @read.terms.has(term) { return false }
+    }
 
-    // Nothing can be matched with any other variable, and a long template is slow without this.
-    if not ours.terms.all(term => term is :literal(_) or @read.terms.has(term)) { return false }
     @must_match(ours, @written) or writer.steps.any(their_step => {
       their_step.action.surely_writes() is some(theirs) and @must_match(ours, theirs)
     })
   })
 }
 
-// Whether one step's write or touch could cover a link at another step of its template. It can't if
-// its key has a variable that the other's lacks.
-pub fn may_cover(cover: Action, covered: Action) -> Bool {
-  ours = cover.reads() else cover.may_write() else return false
+// A part of a table's keys that some total has a `*` for.
+type Star { table_name: Str, at: Size }
+
+fn stars_in(template: Template) -> List<Star> {
+  var stars = List<Star>()
+  for step in template.steps {
+    pattern = step.action.reads() else step.action.may_write() else continue
+    for at, term in pattern.terms {
+      if term is :star {
+        stars.push_unique(Star { table_name: pattern.table_name, at })
+      }
+    }
+  }
+
+  stars
+}
+
+// An anchor is a variable that another run can only match by having its value, for want of a star.
+fn is_anchor(pattern: Pattern, at: Size, stars: [Star]) -> Bool {
+  pattern.terms[at] is :variable(_) and not stars.has(Star { table_name: pattern.table_name, at })
+}
+
+// The pattern's anchors, whichever of these templates it meets.
+pub fn anchors(templates: [Template], pattern: Pattern) -> List<Term> {
+  stars = templates.flat_map(template => stars_in(template))
+  var found = List<Term>()
+  for at, term in pattern.terms {
+    if is_anchor(pattern, at, stars) { found.push(term) }
+  }
+
+  found
+}
+
+// Whether a touch with these anchors could cover a link at a step of its template. It can't if that
+// step's key lacks one of them.
+pub fn may_cover(touch_anchors: [Term], covered: Action) -> Bool {
   linked = covered.reads() else covered.may_write() else return false
-  ours.terms.all(term => term is :literal(_) or linked.terms.has(term))
+  touch_anchors.all(term => linked.terms.has(term))
 }
 
 // Whether these steps have an exposed link between them.

@@ -90,14 +90,14 @@ const terms: List<Term> = [
 ]
 
 // Every pattern of this size in one table.
-fn all_patterns(size: Int) -> List<Pattern> {
+fn all_patterns(size: Int, choices: [Term] = terms) -> List<Pattern> {
   if size == 0 { return [Pattern { table_name: "x", terms: [] }] }
-  all_patterns(size - 1)
-    .flat_map(start => terms.map(term => Pattern { ..start, terms: start.terms + [term] }))
+  all_patterns(size - 1, choices)
+    .flat_map(start => choices.map(term => Pattern { ..start, terms: start.terms + [term] }))
 }
 
 test "two patterns may match just if some real key fits both" {
-  patterns = all_patterns(each(0..=3))
+  patterns = all_patterns(each(0..=3), terms + [:star])
   for a in patterns {
     for b in patterns { expect may_match(a, b) == real_keys.can_share(a, b) }
   }
@@ -121,6 +121,21 @@ test "a link is exposed just if real keys let both runs commit" {
     for ours in all_patterns(1) + pairs {
       for theirs in all_patterns(1) {
         reader = template_with([:read(read), write_to(ours)])
+        writer = template_with([write_to(written, is_sure), :touch(theirs)])
+        expect is_exposed(reader, 0, writer, 0) == real_keys.can_miss(reader, 0, writer, 0)
+      }
+    }
+  }
+}
+
+test "that holds with stars in the read, and in what each run touches" {
+  plain: List<Term> = [:variable(0), :variable(1), :literal(:number(0))]
+  starred = all_patterns(2, plain + [:star])
+  (read, is_sure) = (each(starred), each(true, false))
+  for written in all_patterns(2, plain) {
+    for ours in starred {
+      for theirs in starred {
+        reader = template_with([:read(read), :touch(ours)])
         writer = template_with([write_to(written, is_sure), :touch(theirs)])
         expect is_exposed(reader, 0, writer, 0) == real_keys.can_miss(reader, 0, writer, 0)
       }

@@ -4,8 +4,9 @@ import scan { Scanner }
 import ./records { Value }
 import ./syntax
 
-// A variable is set only once. A template's are numbered in order, from its first parameter.
-pub type Term = literal(Value) | variable(Size)
+// A variable is set only once. A template's are numbered in order, from its first parameter. A
+// `star` stands for any one value, and is only found in a total's key.
+pub type Term = literal(Value) | variable(Size) | star
 
 // The number of each variable that has been set so far.
 pub type Scope = Map<Text, Size>
@@ -50,15 +51,17 @@ pub spec fn Term.stands_for(self, value: Value, variables: [Value]) -> Bool {
   match self {
     :literal(literal) => literal == value
     :variable(number) => number < variables.size and variables[number] == value
+    :star => true
   }
 }
 
 pub fn Term.value(self, variables: [Value]) -> Value {
-  claim @stands_for(result, variables)
+  claim @stands_for(result, variables) and self is not :star
 
   match self {
     :literal(value) => value
     :variable(number) => variables[number]
+    :star => panic("a `*` is only in a total's key")
   }
 }
 

@@ -17,14 +17,18 @@ fn keys_like(pattern: Pattern) -> List<Key> {
 // The values of a run's variables. One that isn't listed has a value that's used nowhere else.
 type Run { name: Text, values: Map<Size, Value> = Map() }
 
-fn Run.key(self, pattern: Pattern) -> Key {
-  parts = pattern.terms.map(term => match term {
+// A key that the pattern names in this run. Its stars take the values that `filler` has there.
+fn Run.key(self, pattern: Pattern, filler: [Value] = []) -> Key {
+  parts = List.filled_by(pattern.terms.size, at => match pattern.terms[at] {
     :literal(value) => value
     :variable(number) => @values.get(number) else :text("{@name} {number}")
+    :star => filler.get(at) else :number(0)
   })
 
   Key { table_name: pattern.table_name, parts }
 }
+
+fn Run.names(self, pattern: Pattern, key: Key) -> Bool { @key(pattern, key.parts) == key }
 
 // A run in which the pattern names this key, if there can be one.
 fn run_naming(name: Str, pattern: Pattern, key: Key) -> Run? {
@@ -33,7 +37,7 @@ fn run_naming(name: Str, pattern: Pattern, key: Key) -> Run? {
     if term is :variable(number) { run.values[number] = try key.parts.get(at) }
   }
 
-  if run.key(pattern) == key { run } else { none }
+  if run.names(pattern, key) { run } else { none }
 }
 
 // Each pair of runs in which the two patterns name one record.
@@ -45,10 +49,10 @@ fn meetings(ours: Pattern, theirs: Pattern) -> List<(Run, Run)> {
 
 pub fn can_share(ours: Pattern, theirs: Pattern) -> Bool { not meetings(ours, theirs).is_empty() }
 
-// The fewest records that a run which commits can have written or touched.
-fn Run.fewest_writes(self, template: Template) -> List<Key> {
+// The least that a run which commits can have written or touched.
+fn fewest_writes(template: Template) -> List<Pattern> {
   template.steps.filter_map(step => match step.action {
-    :touch(pattern) | :write(pattern, _, none) => @key(pattern)
+    :touch(pattern) | :write(pattern, _, none) => pattern
     else => none
   })
 }
@@ -59,8 +63,10 @@ pub fn can_miss(reader: Template, read_at: Size, writer: Template, write_at: Siz
   :read(read) = reader.steps[read_at].action else return false
   :write(written, _, _) = writer.steps[write_at].action else return false
   meetings(read, written).any(((ours, theirs)) => {
-    their_writes = theirs.fewest_writes(writer) + [theirs.key(written)]
-    not ours.fewest_writes(reader).any(key => their_writes.has(key))
+    their_writes = fewest_writes(writer) + [written]
+    not fewest_writes(reader).any(mine => {
+      their_writes.any(other => theirs.names(other, ours.key(mine, theirs.key(other).parts)))
+    })
   })
 }
 

@@ -4,6 +4,7 @@ part proofs/repairs
 
 import ./conflicts { Place, exposes }
 import ./cycles { Cycle, Exposure, is_safe }
+import ./expressions { Term }
 import ./templates { Action, Step, Template }
 
 // An added write, and the position in `cycles` of a cycle that calls for it.
@@ -92,20 +93,22 @@ fn take_back(edit repaired: List<Template>, edit exposure: Exposure, read: Place
   claim identical(repaired, old repaired) or is_set(old repaired, repaired, read, false)
 
   before = copy repaired[read.template]
+  touched = before.steps[read.step].action.reads() else panic("a touch is a read")
+  anchors = conflicts.anchors(repaired, touched)
   set_touched(edit repaired, read, false)
   var wider = copy exposure
   for at, step in before.steps {
     invariant every earlier in 0..at {
-      not conflicts.may_cover(before.steps[read.step].action, before.steps[earlier].action)
+      not conflicts.may_cover(anchors, before.steps[earlier].action)
         or wider.has_links_at(repaired, Place { ..read, step: earlier })
     }
 
-    if conflicts.may_cover(before.steps[read.step].action, step.action) {
+    if conflicts.may_cover(anchors, step.action) {
       wider.add_links_at(repaired, Place { ..read, step: at })
     }
   }
 
-  proof no_other_link_is_new(old repaired, repaired, read, wider)
+  proof no_other_link_is_new(old repaired, repaired, read, anchors, wider)
   if wider.has_two_in_a_row() { repaired[read.template] = before } else { exposure = wider }
 }
 

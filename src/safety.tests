@@ -14,6 +14,7 @@ fn key_of(pattern: Pattern, variables: [Value]) -> Key {
   parts = pattern.terms.map(term => match term {
     :literal(value) => value
     :variable(number) => variables[number]
+    :star => panic("only a total has stars")
   })
 
   Key { table_name: pattern.table_name, parts }

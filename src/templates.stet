@@ -10,7 +10,7 @@ import ./expressions { Expression, Scope, Term }
 import ./records { Key, Value }
 import ./syntax
 
-// A key that may have variables in it.
+// A key that may have variables in it, or stars.
 pub data Pattern { table_name: Text, terms: List<Term> }
 
 // Each `read`, `touch` and `let` sets the next variable. There are no branches, so a run that
@@ -70,6 +70,7 @@ pub fn Template.describe(self, pattern: Pattern) -> Text {
   terms = pattern.terms.map(term => match term {
     :literal(value) => value.text()
     :variable(number) => @variable_names[number]
+    :star => "*"
   })
 
   "{pattern.table_name}[{terms.join(", ")}]"

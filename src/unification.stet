@@ -1,5 +1,5 @@
 // Works out which keys two patterns have in common. The patterns belong to different runs, so a
-// variable of one has nothing to do with its namesake in the other.
+// variable of one has nothing to do with its namesake in the other. Nor has one `*` with another.
 import ./expressions { Term }
 import ./records { Value }
 
@@ -13,12 +13,12 @@ pub spec fn allows(terms: [Term], parts: [Value]) -> Bool {
     })
     and every i in 0..terms.size {
       every j in 0..terms.size {
-        if terms[i] == terms[j] { parts[i] == parts[j] }
+        if terms[i] == terms[j] and terms[i] is not :star { parts[i] == parts[j] }
       }
     }
 }
 
-// Whether `narrow` has each constant of `wide`, and repeats a term wherever that does.
+// Whether `narrow` has each constant of `wide`, and repeats a variable wherever that does.
 pub spec fn is_case_of(narrow: [Term], wide: [Term]) -> Bool {
   narrow.size == wide.size
     and (every at, term in wide {
@@ -26,7 +26,7 @@ pub spec fn is_case_of(narrow: [Term], wide: [Term]) -> Bool {
     })
     and every i in 0..wide.size {
       every j in 0..wide.size {
-        if wide[i] == wide[j] { narrow[i] == narrow[j] }
+        if wide[i] == wide[j] and wide[i] is not :star { narrow[i] == narrow[j] }
       }
     }
 }
@@ -41,6 +41,7 @@ pub fn unify(first: [Term], second: [Term]) -> List<Term>? {
       match term {
         :literal(value) => value is not :absent and (first.has(term) or second.has(term))
         :variable(position) => position < common.size
+        :star => false
       }
     }
   }
@@ -59,8 +60,8 @@ pub fn unify(first: [Term], second: [Term]) -> List<Term>? {
 
 // Narrows `common` to the keys that `terms` allow too. Returns false if that leaves none.
 fn restrict(edit common: List<Term>, terms: [Term]) -> Bool {
-  proved require common.size == terms.size
-  claim is_case_of(common, old common)
+  proved require common.size == terms.size and not common.has(:star)
+  claim is_case_of(common, old common) and not common.has(:star)
   claim if result { is_case_of(common, terms) }
   claim every term in common { (old common).has(term) or terms.has(term) }
   claim every parts: List<Value> {
@@ -68,7 +69,7 @@ fn restrict(edit common: List<Term>, terms: [Term]) -> Bool {
   }
 
   for at in 0..terms.size {
-    invariant is_case_of(common, old common)
+    invariant is_case_of(common, old common) and not common.has(:star)
 
     // The terms so far have what they ask for, and no key that both allow has been lost.
     invariant every i in 0..at { common[i] == wanted_at(common, terms, i) }
@@ -87,10 +88,15 @@ fn restrict(edit common: List<Term>, terms: [Term]) -> Bool {
 }
 
 // A constant asks for itself, and a variable for whatever is at the place where it first appears.
+// A star takes what's there.
 fn wanted_at(common: [Term], terms: [Term], at: Size) -> Term {
   proved require at < terms.size and common.size == terms.size
 
-  if terms[at] is :literal(_) { terms[at] } else { common[terms.find(terms[at]) else at] }
+  match terms[at] {
+    :literal(_) => terms[at]
+    :variable(_) => common[terms.find(terms[at]) else at]
+    :star => common[at]
+  }
 }
 
 fn substitute(edit terms: List<Term>, variable: Size, replacement: Term) {

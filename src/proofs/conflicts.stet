@@ -88,13 +88,22 @@ pub proof fn exposed_link_feeds_back(templates: [Template], link: Link) {
   }
 }
 
-// Whether this step is unchanged, and so is each step that could cover its links.
-pub spec fn keeps_covers(before: Template, after: Template, at: Int) -> Bool {
+// Whether this step is unchanged, and so is each step that could cover its links with the other
+// template. Any that has changed has these anchors.
+pub spec fn keeps_covers(
+  before: Template,
+  after: Template,
+  at: Int,
+  other: Template,
+  terms: [Term],
+) -> Bool {
   0 <= at < before.steps.size
     and before.steps.size == after.steps.size
     and identical(before.steps[at], after.steps[at])
-    and every other, step in before.steps {
-      identical(step, after.steps[other]) or not may_cover(step.action, before.steps[at].action)
+    and every position, step in before.steps {
+      identical(step, after.steps[position])
+        or (are_anchors(terms, step.action, other)
+          and not may_cover(terms, before.steps[at].action))
     }
 }
 
@@ -106,8 +115,10 @@ pub proof fn link_stays_covered(
   writer: Template,
   new_writer: Template,
   write_at: Size,
+  terms: [Term],
 ) {
-  require keeps_covers(reader, new_reader, read_at) and keeps_covers(writer, new_writer, write_at)
+  require keeps_covers(reader, new_reader, read_at, writer, terms)
+  require keeps_covers(writer, new_writer, write_at, reader, terms)
   claim if is_exposed(new_reader, read_at, new_writer, write_at) {
     is_exposed(reader, read_at, writer, write_at)
   }

@@ -45,6 +45,7 @@ spec fn leaves_spare(pattern: Pattern, values: [Value]) -> Bool {
     match term {
       :literal(value) => not values.has(value)
       :variable(number) => number < values.size / 3
+      :star => true
     }
   }
 }
@@ -118,6 +119,7 @@ spec fn value_of(term: Term, spare: [Value]) -> Value {
   match term {
     :literal(value) => value
     :variable(position) => spare.get(3 * position) else :absent
+    :star => :absent
   }
 }
 

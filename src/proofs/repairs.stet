@@ -60,12 +60,17 @@ proof fn no_other_link_is_new(
   before: [Template],
   after: [Template],
   read: Place,
+  anchors: [Term],
   exposure: Exposure,
 ) {
   require is_set(before, after, read, false) and exposure.is_complete(before)
+  require every template in before {
+    conflicts.are_anchors(anchors, action_at(before, read), template)
+  }
+
   require every at in 0..before[read.template].steps.size {
     place = Place { ..read, step: at }
-    not conflicts.may_cover(action_at(before, read), action_at(before, place))
+    not conflicts.may_cover(anchors, action_at(before, place))
       or exposure.has_links_at(after, place)
   }
 
@@ -82,11 +87,18 @@ proof fn no_other_link_is_new(
       }
     }
   } by {
-    touch = action_at(before, read)
-    if not (a == read.template and conflicts.may_cover(touch, before[a].steps[read_at].action))
+    if not (a == read.template and conflicts.may_cover(anchors, before[a].steps[read_at].action))
         and not (b == read.template
-          and conflicts.may_cover(touch, before[b].steps[write_at].action)) {
-      conflicts.link_stays_covered(before[a], after[a], read_at, before[b], after[b], write_at)
+          and conflicts.may_cover(anchors, before[b].steps[write_at].action)) {
+      conflicts.link_stays_covered(
+        before[a],
+        after[a],
+        read_at,
+        before[b],
+        after[b],
+        write_at,
+        anchors,
+      )
     }
   }
 }
