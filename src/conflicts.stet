@@ -66,16 +66,8 @@ pub spec fn are_anchors(terms: [Term], action: Action, template: Template) -> Bo
   pattern = pattern_of(action) else return false
   every term in terms {
     term is :variable(_) and any at in 0..pattern.terms.size {
-      pattern.terms[at] == term and not has_star(template, pattern.table_name, at)
+      pattern.terms[at] == term and not template.has_star(pattern, at)
     }
-  }
-}
-
-spec fn has_star(template: Template, table_name: Str, at: Int) -> Bool {
-  any step in template.steps {
-    pattern_of(step.action) is some(pattern)
-      and pattern.table_name == table_name
-      and pattern.terms.get(at) is some(:star)
   }
 }
 
@@ -111,7 +103,7 @@ fn Meeting.fixes(self, term: Term, pattern: Pattern) -> read Term? {
 }
 
 // Whether a pattern of our run must share a key with one of theirs.
-fn Meeting.must_match(self, ours: Pattern, theirs: Pattern) -> Bool {
+inline fn Meeting.must_match(self, ours: Pattern, theirs: Pattern) -> Bool {
   if ours.table_name != theirs.table_name or ours.terms.size != theirs.terms.size { return false }
   for at, term in ours.terms {
     if term is :star or theirs.terms[at] is :star { continue }
@@ -125,18 +117,14 @@ fn Meeting.must_match(self, ours: Pattern, theirs: Pattern) -> Bool {
 // Whether the two runs have to write a common record, if they commit. `written` counts even if its
 // write has a condition, since it's the cause of the conflict.
 fn Meeting.is_covered(self, reader: Template, writer: Template) -> Bool {
-  if @is_covered_with(reader, writer, []) { return true }
-  stars = stars_in(writer)
-  not stars.is_empty() and @is_covered_with(reader, writer, stars)
-}
-
-// Only a star can be matched with a variable that the read lacks. So this skips each write of ours
-// that would need some other star than these, or a long template would be slow.
-fn Meeting.is_covered_with(self, reader: Template, writer: Template, stars: [Star]) -> Bool {
   reader.steps.any(our_step => {
     ours = our_step.action.surely_writes() else return false
+
+    // Only a star can be matched with any other variable, and a long template is slow without this.
     for at, term in ours.terms {
-      if is_anchor(ours, at, stars) and not @read.terms.has(term) { return false }
+      if term is :variable(_) and not @read.terms.has(term) and not writer.has_star(ours, at) {
+        return false
+      }
     }
 
     @must_match(ours, @written) or writer.steps.any(their_step => {
@@ -145,34 +133,14 @@ fn Meeting.is_covered_with(self, reader: Template, writer: Template, stars: [Sta
   })
 }
 
-// A part of a table's keys that some total has a `*` for.
-type Star { table_name: Str, at: Size }
-
-fn stars_in(template: Template) -> List<Star> {
-  var stars = List<Star>()
-  for step in template.steps {
-    pattern = step.action.reads() else step.action.may_write() else continue
-    for at, term in pattern.terms {
-      if term is :star {
-        stars.push_unique(Star { table_name: pattern.table_name, at })
-      }
-    }
-  }
-
-  stars
-}
-
-// An anchor is a variable that another run can only match by having its value, for want of a star.
-fn is_anchor(pattern: Pattern, at: Size, stars: [Star]) -> Bool {
-  pattern.terms[at] is :variable(_) and not stars.has(Star { table_name: pattern.table_name, at })
-}
-
-// The pattern's anchors, whichever of these templates it meets.
+// The variables of a key that another run can only match by having the same values, since none of
+// these templates has a star in their place.
 pub fn anchors(templates: [Template], pattern: Pattern) -> List<Term> {
-  stars = templates.flat_map(template => stars_in(template))
   var found = List<Term>()
   for at, term in pattern.terms {
-    if is_anchor(pattern, at, stars) { found.push(term) }
+    if term is :variable(_) and not templates.any(template => template.has_star(pattern, at)) {
+      found.push(term)
+    }
   }
 
   found

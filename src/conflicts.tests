@@ -2,6 +2,7 @@ import ./expressions { Expression }
 import ./helpers { templates_of }
 import ./real_keys
 import ./templates { Step }
+import ./totals
 
 // The kind of link from the first step of one body to the first step of the other.
 fn first_link(start: Str, end: Str) -> Kind? {
@@ -92,8 +93,10 @@ const terms: List<Term> = [
 // Every pattern of this size in one table.
 fn all_patterns(size: Int, choices: [Term] = terms) -> List<Pattern> {
   if size == 0 { return [Pattern { table_name: "x", terms: [] }] }
-  all_patterns(size - 1, choices)
-    .flat_map(start => choices.map(term => Pattern { ..start, terms: start.terms + [term] }))
+  all_patterns(size - 1, choices).flat_map(start => choices.map(term => {
+    total = if term is :star { totals.Total.count } else { start.total }
+    Pattern { ..start, terms: start.terms + [term], total }
+  }))
 }
 
 test "two patterns may match just if some real key fits both" {
@@ -105,7 +108,13 @@ test "two patterns may match just if some real key fits both" {
 
 fn template_with(actions: [Action]) -> Template {
   steps = actions.map(action => Step { line: 0, action })
-  Template { name: "t", parameter_count: 2, variable_names: ["a", "b"], steps }
+  Template {
+    name: "t",
+    parameter_count: 2,
+    variable_names: ["a", "b"],
+    steps,
+    shapes: actions.filter_map(action => action.shape()),
+  }
 }
 
 fn write_to(pattern: Pattern, is_sure: Bool = true) -> Action {

@@ -9,9 +9,11 @@ import scan { Scanner }
 import ./expressions { Expression, Scope, Term }
 import ./records { Key, Value }
 import ./syntax
+import ./totals { Total }
 
-// A key that may have variables in it, or stars.
-pub data Pattern { table_name: Text, terms: List<Term> }
+// A key that may have variables in it. If it has stars, it's for a total of the records that fit.
+pub data Pattern { table_name: Text, terms: List<Term>, total: Total? = none }
+  where (total is not none) == terms.has(:star)
 
 // Each `read`, `touch` and `let` sets the next variable. There are no branches, so a run that
 // commits has taken every step, though a write with a condition may have done nothing.
@@ -24,6 +26,19 @@ pub type Action =
   | require(Expression)
   | show(List<Expression>)
 
+pub data Shape { table_name: Text, stars: List<Bool> }
+
+pub fn Action.shape(self) -> Shape? {
+  pattern = @reads() else try @may_write()
+  if pattern.total is none { return none }
+  Shape { table_name: pattern.table_name, stars: pattern.terms.map(term => term is :star) }
+}
+
+// Whether one of its totals has a star in this part of the pattern's table's keys.
+pub fn Template.has_star(self, pattern: Pattern, at: Size) -> Bool {
+  @shapes.any(shape => shape.stars.get(at) == true and shape.table_name == pattern.table_name)
+}
+
 pub data Step { line: Int, action: Action }
 
 pub data Template {
@@ -31,7 +46,9 @@ pub data Template {
   parameter_count: Size,
   variable_names: List<Text>,
   steps: List<Step>,
-}
+  // Where its totals have their stars.
+  shapes: List<Shape>,
+} where steps.all(step => step.action.shape() is not some(shape) or shapes.has(shape))
 
 pub spec fn Pattern.names(self, key: Key, variables: [Value]) -> Bool {
   key.table_name == @table_name
@@ -114,6 +131,7 @@ fn Draft.finish(self) -> Template {
     parameter_count: @parameter_count,
     variable_names: @scope.keys(),
     steps: @steps,
+    shapes: Set.of(@steps.filter_map(step => step.action.shape())).keys(),
   }
 }
 
