@@ -36,7 +36,7 @@ spec fn keeps_order(
   if not (0 <= other < commits.size) { return false }
   transaction = commits[other].transaction
   is_first = comes_before(commits, templates, calls, writer, other)
-  (not transaction.reads.has(key) or is_first == (writer < transaction.snapshot))
+  (not transaction.has_read(key) or is_first == (writer < transaction.snapshot))
     and (not transaction.puts(key) or is_first == (writer < other))
 }
 
@@ -75,7 +75,7 @@ pub proof fn safe_runs_fit_one_order(commits: [Commit], templates: [Template], c
   } by {
     ours = commits[other].transaction
     theirs = commits[writer].transaction
-    if ours.reads.has(key) and ours.snapshot <= writer and theirs.snapshot <= other {
+    if ours.has_read(key) and ours.snapshot <= writer and theirs.snapshot <= other {
       reader_template = templates[calls[commits[other].call].template]
       writer_template = templates[calls[commits[writer].call].template]
       conflicts.missed_write_is_exposed(reader_template, ours, writer_template, theirs, key)

@@ -7,17 +7,27 @@ import ./sessions { Commit, TraceEntry }
 import ./transactions { Transaction }
 
 // Every read, even that of a session which is later rolled back, sees the session's own latest
-// write of the record, or else the record as it was when the session began.
+// write of the record, or else the record as it was when the session began. Every total is of just
+// the records that reading each key that fits would find.
 pub spec fn reads_are_right(trace: [TraceEntry], base: Records) -> Bool {
   last = trace.last() else return true
   earlier = trace[..trace.size - 1]
   reads_are_right(earlier, base) and match last.happening {
-    :did(:read(key, value)) | :did(:touched(key, value)) => {
-      value
-        == (own_write(earlier, last.call, key) else value_at_begin(earlier, base, last.call, key))
+    :did(:read(key, value)) | :did(:touched(key, value)) =>
+      value == seen(earlier, base, last.call, key)
+    :did(:read_total(total, span, value)) | :did(:touched_total(total, span, value)) => {
+      any found: Records {
+        total.gives(found, value) and every key: Key {
+          span.selects(found, key, seen(earlier, base, last.call, key))
+        }
+      }
     }
     else => true
   }
+}
+
+pub spec fn seen(trace: [TraceEntry], base: Records, call: Int, key: Key) -> Value {
+  own_write(trace, call, key) else value_at_begin(trace, base, call, key)
 }
 
 // No session commits a write or a touch of a record that another has committed since it began, and
@@ -31,6 +41,11 @@ pub spec fn first_to_commit_wins(trace: [TraceEntry]) -> Bool {
     }
     :lost(:record(key)) =>
       has_written(earlier, last.call, key) and is_overtaken(earlier, last.call, key)
+    :lost(:span(span)) => {
+      (every key: Key {
+        if span.covers(key) { has_written(earlier, last.call, key) }
+      }) and any key: Key { span.covers(key) and is_overtaken(earlier, last.call, key) }
+    }
     else => true
   }
 }
@@ -83,15 +98,15 @@ pub spec fn is_overtaken(trace: [TraceEntry], call: Int, key: Key) -> Bool {
     or is_overtaken(earlier, call, key)
 }
 
-// Whether the call has read the record from its snapshot, and not from its own writes.
+// Whether the call has read the record from its snapshot, and not from its own writes, or has taken
+// a total that it fits.
 pub spec fn has_read(trace: [TraceEntry], call: Int, key: Key) -> Bool {
   last = trace.last() else return false
   earlier = trace[..trace.size - 1]
   if last.call == call {
     if last.happening is :began { return false }
     if last.happening is :did(effect)
-        and effect.reads(key)
-        and own_write(earlier, call, key) is none {
+        and (effect.adds_up(key) or (effect.reads(key) and own_write(earlier, call, key) is none)) {
       return true
     }
   }
@@ -115,8 +130,8 @@ pub spec fn commit_count_at_begin(trace: [TraceEntry], call: Int) -> Int {
 pub spec fn describes(trace: [TraceEntry], call: Int, transaction: Transaction) -> Bool {
   transaction.snapshot == commit_count_at_begin(trace, call) and every key: Key {
     transaction.put_value(key) == own_write(trace, call, key)
-      and transaction.writes.has(key) == has_written(trace, call, key)
-      and transaction.reads.has(key) == has_read(trace, call, key)
+      and transaction.has_written(key) == has_written(trace, call, key)
+      and transaction.has_read(key) == has_read(trace, call, key)
   }
 }
 

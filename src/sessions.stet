@@ -3,6 +3,7 @@ import ./isolation
 import ./records { Change, Key, Records, Value }
 import ./schedules { Call, Move, Schedule }
 import ./snapshots { Clash, Store }
+import ./spans { Shapes }
 import ./templates { Template }
 import ./transactions { Effect, Stop, Transaction }
 
@@ -36,7 +37,8 @@ pub spec fn are_isolated(commits: [Commit]) -> Bool {
     0 <= commit.transaction.snapshot <= later
       and every earlier in commit.transaction.snapshot..later {
         every key: Key {
-          not (commit.transaction.writes.has(key) and commits[earlier].transaction.writes.has(key))
+          not (commit.transaction.has_written(key)
+            and commits[earlier].transaction.has_written(key))
         }
       }
   }
@@ -86,7 +88,9 @@ type Engine {
   claim @commits.size == @store.now
   claim are_whole_runs(@commits, @templates, @calls) and are_isolated(@commits)
   claim every position, commit in @commits {
-    every key, _ in commit.transaction.writes { @store.is_written_since(key, position) }
+    every key: Key {
+      if commit.transaction.has_written(key) { @store.is_written_since(key, position) }
+    }
   }
   claim every key: Key {
     @store.value_at(key, @store.now) == value_after(@commits, @store.base, key)
@@ -134,7 +138,8 @@ pub fn play(
   claim isolation.first_to_commit_wins(result.trace)
   claim isolation.shows_commits(result.trace, result.commits)
 
-  var engine = Engine { templates, calls: schedule.calls, store: Store.new(base) }
+  store = Store.new(base, shapes_of(templates))
+  var engine = Engine { templates, calls: schedule.calls, store }
   for event in schedule.events {
     engine.make(event.move, event.call)
     if retries and engine.trace.last()?.happening is some(:lost(_)) {
@@ -145,6 +150,15 @@ pub fn play(
 
   changes = engine.store.changes()
   Outcome { trace: take engine.trace, commits: take engine.commits, changes }
+}
+
+fn shapes_of(templates: [Template]) -> Shapes {
+  var shapes = Shapes()
+  for template in templates {
+    for shape in template.shapes { shapes.add(shape.table_name, shape.stars) }
+  }
+
+  shapes
 }
 
 // A call that has been stopped is no longer open, and its later moves do nothing.
@@ -192,7 +206,8 @@ fn Engine.commit(edit self, id: Size) {
   proved require @has_no_steps_left(id)
 
   transaction = @open.swap_remove(id) else return
-  if @store.commit(transaction.snapshot, transaction.writes) is some(clash) {
+  if @store.commit(transaction.snapshot, transaction.writes, transaction.touched_spans)
+      is some(clash) {
     note(edit @trace, id, :lost(clash))
   } else {
     @commits.push(Commit { call: id, transaction })

@@ -56,6 +56,10 @@ pub fn name(edit input: Scanner, what: Str) -> Text {
   word
 }
 
+pub fn is_name_next(edit input: Scanner) -> Bool {
+  input.skip_to_token() is some(c) and name_bytes.has(c) and not c.is_digit()
+}
+
 // Reads items with commas between them, up to and including the `close` bracket.
 pub fn items<T: Owned>(
   edit input: Scanner,

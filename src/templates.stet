@@ -8,6 +8,7 @@
 import scan { Scanner }
 import ./expressions { Expression, Scope, Term }
 import ./records { Key, Value }
+import ./spans { Part, Span }
 import ./syntax
 import ./totals { Total }
 
@@ -56,10 +57,25 @@ pub spec fn Pattern.names(self, key: Key, variables: [Value]) -> Bool {
     and every at, term in @terms { term.stands_for(key.parts[at], variables) }
 }
 
+// Whether each of its variables has been set.
+pub spec fn Pattern.is_bound(self, variables: [Value]) -> Bool {
+  every term in @terms { term is not :variable(number) or number < variables.size }
+}
+
 pub fn Pattern.key(self, variables: [Value]) -> Key {
-  claim @names(result, variables)
+  claim @is_bound(variables)
+  claim every key: Key { (key == result) == @names(key, variables) }
 
   Key { table_name: @table_name, parts: @terms.map(term => term.value(variables)) }
+}
+
+pub fn Pattern.span(self, variables: [Value]) -> Span {
+  claim @is_bound(variables)
+  claim every key: Key { result.covers(key) == @names(key, variables) }
+
+  parts =
+    @terms.map(term => if term is :star { Part.star } else { :exactly(term.value(variables)) })
+  Span { table_name: @table_name, parts }
 }
 
 pub fn Action.reads(self) -> read Pattern? {
@@ -158,8 +174,8 @@ fn parse_action(edit input: Scanner, edit scope: Scope) -> Action {
   start = syntax.token_start(edit input)
   expected = "read, touch, write, let, require, show or end"
   match syntax.name(edit input, expected) {
-    "read" => :read(parse_assignment(edit input, edit scope, parse_pattern))
-    "touch" => :touch(parse_assignment(edit input, edit scope, parse_pattern))
+    "read" => :read(parse_assignment(edit input, edit scope, parse_read))
+    "touch" => :touch(parse_assignment(edit input, edit scope, parse_read))
     "let" => :let(parse_assignment(edit input, edit scope, expressions.parse))
     "write" => parse_write(edit input, scope)
     "require" => :require(expressions.parse(edit input, scope))
@@ -186,18 +202,44 @@ fn parse_assignment<T: Owned>(
 }
 
 fn parse_write(edit input: Scanner, scope: Scope) -> Action {
-  pattern = parse_pattern(edit input, scope)
+  pattern = parse_pattern(edit input, scope, total: none)
   input.expect_token("=")
   value = expressions.parse(edit input, scope)
   if not syntax.eat_keyword(edit input, "when") { return :write(pattern, value, none) }
   :write(pattern, value, expressions.parse(edit input, scope))
 }
 
-fn parse_pattern(edit input: Scanner, scope: Scope) -> Pattern {
+fn parse_read(edit input: Scanner, scope: Scope) -> Pattern {
+  // A word such as `count` is a table's name, unless another name follows it.
+  var ahead = copy input
+  total = Total.from_name(syntax.name(edit ahead, "a table's name"))
+  if total is none or not syntax.is_name_next(edit ahead) {
+    return parse_pattern(edit input, scope, total: none)
+  }
+
+  input = ahead
+  parse_pattern(edit input, scope, total)
+}
+
+fn parse_pattern(edit input: Scanner, scope: Scope, total: Total?) -> Pattern {
+  start = syntax.token_start(edit input)
   table_name = syntax.name(edit input, "a table's name")
   input.expect_token("[")
-  terms = syntax.items(edit input, "]", (edit list) => expressions.parse_term(edit list, scope))
-  Pattern { table_name, terms }
+  terms = syntax.items(edit input, "]", (edit list) => {
+    at = syntax.token_start(edit list)
+    if not list.eat("*") { return expressions.parse_term(edit list, scope) }
+    if total is none {
+      fail list.error_at(at, "only a total's key can have a * in it")
+    }
+
+    Term.star
+  })
+
+  if total is not none and not terms.has(:star) {
+    fail input.error_at(start, "a total's key needs a * in it")
+  }
+
+  Pattern { table_name, terms, total }
 }
 
 // The analysis takes two keys with the same variables for the same record, so a variable can never

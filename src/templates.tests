@@ -43,6 +43,37 @@ test "a variable is set once, and before it's used" {
     == "4:6: a hasn't been given a value"
 }
 
+// The pattern that this step reads.
+fn read_in(step: Str) -> Pattern {
+  parse("template t(count)\n{step}\nend")[0].steps[0].action.reads() else panic("it's a read")
+}
+
+test "a total is one of four words, and a key with stars in any positions" {
+  (verb, total) = (each("read", "touch"), each(Total.all))
+  expect read_in("{verb} n = {total.name} x[*, count,*]")
+    == Pattern { table_name: "x", terms: [:star, :variable(0), :star], total }
+}
+
+test "the four words can still be names" {
+  expect read_in("read sum = count [count]")
+    == Pattern { table_name: "count", terms: [:variable(0)] }
+  expect read_in("read min = max max[*]")
+    == Pattern { table_name: "max", terms: [:star], total: :max }
+  expect read_in("read n = counter[]").total is none
+}
+
+test "a total needs a star, and no other key can have one" {
+  expect mistake_in_step("read n = sum x[a]") == "2:14: a total's key needs a * in it"
+  expect mistake_in_step("touch n = min x[]") == "2:15: a total's key needs a * in it"
+  expect mistake_in_step("read n = x[a, *]") == "2:15: only a total's key can have a * in it"
+  expect mistake_in_step("touch n = sum[*]") == "2:15: only a total's key can have a * in it"
+  expect mistake_in_step("write x[*] = 1") == "2:9: only a total's key can have a * in it"
+  expect mistake_in_step("write sum x[*] = 1") == "2:11: expected `[`"
+  expect mistake_in_step("read n = mean x[*]") == "2:15: expected `[`"
+  expect mistake_in_step("read n = sum x[**]") == "2:17: expected a comma or ]"
+  expect mistake_in_step("let n = *") == "2:9: expected a name or a value"
+}
+
 test "other mistakes are explained" {
   expect mistake_in_step("erase t[a]")
     == "2:1: expected read, touch, write, let, require, show or end"
@@ -55,8 +86,7 @@ test "other mistakes are explained" {
 }
 
 test "damaged text is read or refused, without a panic" (position: u16, new_byte: u8?) {
-  var text =
-    copy "template t(a)\nread b = u[a, \"é\"]\nwrite u[b] = -(b ?? 1) when not a\nend".bytes
+  var text = copy "template t(a)\nread b = u[a, \"é\"]\ntouch c = sum u[*, b]\nwrite u[b] = -(b ?? 1) when not a\nend".bytes
   at = Int(position) % text.size
   if new_byte is some(byte) { text[at] = byte } else { text.truncate(at) }
   _ = mistake_in(text.utf8_lossy())

@@ -1,13 +1,17 @@
 // One run of a template against a snapshot, a step at a time.
 import ./expressions { Fault }
-import ./records { Key, Value }
-import ./snapshots { Store, Time, Writes }
+import ./records { Change, Key, Records, Value }
+import ./snapshots { Store, Time, TouchedSpan, Writes }
+import ./spans { Span }
 import ./templates { Action, Pattern, Template }
+import ./totals { Total }
 
 // What one step did.
 pub type Effect =
   | read(Key, Value)
   | touched(Key, Value)
+  | read_total(Total, Span, Value)
+  | touched_total(Total, Span, Value)
   | wrote(Key, Value)
   | skipped_write(Key)
   | set(variable: Size, Value)
@@ -18,9 +22,16 @@ pub spec fn Effect.reads(self, key: Key) -> Bool {
   (self is :read(read, _) and read == key) or (self is :touched(touched, _) and touched == key)
 }
 
+// Whether it's a total that the key fits, whether or not a record is there.
+pub spec fn Effect.adds_up(self, key: Key) -> Bool {
+  (self is :read_total(_, read, _) and read.covers(key))
+    or (self is :touched_total(_, touched, _) and touched.covers(key))
+}
+
 pub spec fn Effect.writes(self, key: Key) -> Bool {
   (self is :wrote(written, _) and written == key)
     or (self is :touched(touched, _) and touched == key)
+    or (self is :touched_total(_, span, _) and span.covers(key))
 }
 
 // Why a transaction can't commit. The lines are those of the templates' file.
@@ -39,11 +50,23 @@ pub type Transaction {
   pub readonly snapshot: Time,
   // The records that it read from the snapshot, and not from its own writes.
   pub readonly reads: Set<Key> = Set(),
+  // The spans of its totals, touched or not.
+  pub readonly read_spans: List<Span> = [],
   // These are private to the transaction until it commits.
   pub readonly writes: Writes = Map(),
+  pub readonly touched_spans: List<TouchedSpan> = [],
   pub readonly shown: List<List<Value>> = [],
   pub readonly variables: List<Value>,
   pub readonly steps_taken: Size = 0,
+}
+
+pub spec fn Transaction.has_read(self, key: Key) -> Bool {
+  @reads.has(key) or any span in @read_spans { span.covers(key) }
+}
+
+// Whether it has written or touched the key.
+pub spec fn Transaction.has_written(self, key: Key) -> Bool {
+  snapshots.takes_in(@writes, @touched_spans, key)
 }
 
 pub spec fn Transaction.puts(self, key: Key) -> Bool { @writes.get(key) is some(:put(_)) }
@@ -55,8 +78,11 @@ pub spec fn Transaction.put_value(self, key: Key) -> Value? {
 // Whether it differs from `before` by just what the effect reports.
 pub spec fn Transaction.is_after(self, before: Transaction, effect: Effect) -> Bool {
   every key: Key {
-    @reads.has(key) == (before.reads.has(key) or (effect.reads(key) and not before.puts(key)))
-      and @writes.has(key) == (before.writes.has(key) or effect.writes(key))
+    @has_read(key)
+        == (before.has_read(key)
+          or effect.adds_up(key)
+          or (effect.reads(key) and not before.puts(key)))
+      and @has_written(key) == (before.has_written(key) or effect.writes(key))
       and if effect is :wrote(written, value) and written == key {
         @put_value(key) == value
       } else {
@@ -65,13 +91,23 @@ pub spec fn Transaction.is_after(self, before: Transaction, effect: Effect) -> B
   }
 }
 
-// If the effect is a read, it has the transaction's own write or else its snapshot's value, and
-// that's what the script's variable gets.
+// What reading the key would give: the transaction's own write, or else its snapshot's value.
+pub spec fn Transaction.sees(self, key: Key, store: Store) -> Value {
+  @put_value(key) else store.value_at(key, @snapshot)
+}
+
+// If the effect is a read or a total, it's of what the transaction sees, and that's what the
+// script's variable gets.
 pub spec fn Transaction.has_seen(self, before: Transaction, effect: Effect, store: Store) -> Bool {
   match effect {
     :read(key, value) | :touched(key, value) => {
-      value == (before.put_value(key) else store.value_at(key, before.snapshot))
-        and @variables == before.variables + [value]
+      value == before.sees(key, store) and @variables == before.variables + [value]
+    }
+    :read_total(total, span, value) | :touched_total(total, span, value) => {
+      @variables == before.variables + [value] and any found: Records {
+        total.gives(found, value)
+          and every key: Key { span.selects(found, key, before.sees(key, store)) }
+      }
     }
     else => true
   }
@@ -81,7 +117,7 @@ pub spec fn Transaction.has_seen(self, before: Transaction, effect: Effect, stor
 pub spec fn Transaction.follows(self, template: Template) -> Bool {
   @steps_taken <= template.steps.size
     and (every key: Key {
-      if @reads.has(key) {
+      if @has_read(key) {
         any step in template.steps { @reads_by(step.action, key) }
       }
     })
@@ -94,7 +130,9 @@ pub spec fn Transaction.follows(self, template: Template) -> Bool {
 }
 
 pub spec fn Transaction.reads_by(self, action: Action, key: Key) -> Bool {
-  action.reads() is some(pattern) and pattern.names(key, @variables) and not key.parts.has(:absent)
+  action.reads() is some(pattern)
+    and pattern.names(key, @variables)
+    and (pattern.total is not none or not key.parts.has(:absent))
 }
 
 pub spec fn Transaction.writes_by(self, action: Action, key: Key) -> Bool {
@@ -105,12 +143,15 @@ pub spec fn Transaction.writes_by(self, action: Action, key: Key) -> Bool {
 
 pub spec fn Transaction.has_done(self, action: Action) -> Bool {
   pattern = action.surely_writes() else return true
-  any key, _ in @writes { pattern.names(key, @variables) }
+  pattern.is_bound(@variables) and every key: Key {
+    if pattern.names(key, @variables) { @has_written(key) }
+  }
 }
 
 pub fn Transaction.begin(store: Store, arguments: [Value]) -> Transaction {
   claim result.snapshot == store.now
-  claim result.reads.is_empty() and result.writes.is_empty() and result.variables == arguments
+  claim result.variables == arguments
+  claim every key: Key { not result.has_read(key) and not result.has_written(key) }
   claim every template: Template { result.follows(template) }
 
   Transaction { snapshot: store.now, variables: arguments }
@@ -141,7 +182,7 @@ fn Transaction.perform(edit self, action: Action, store: Store) -> Effect? fails
   claim @snapshot == old @snapshot and @steps_taken == old @steps_taken
   claim (old @variables).is_prefix_of(@variables)
   claim every key: Key {
-    if (old @writes).has(key) { @writes.has(key) }
+    if (old self).has_written(key) { @has_written(key) }
   }
 
   claim if succeeds and result is some(effect) {
@@ -151,18 +192,19 @@ fn Transaction.perform(edit self, action: Action, store: Store) -> Effect? fails
   claim if succeeds { @has_done(action) }
   claim if succeeds {
     every key: Key {
-      if @reads.has(key) { (old @reads).has(key) or @reads_by(action, key) }
+      if @has_read(key) { (old self).has_read(key) or @reads_by(action, key) }
     }
   }
 
   // No read of the snapshot goes unrecorded, since the guarantee is only about those that are.
   claim every key: Key {
-    if (old @reads).has(key) { @reads.has(key) }
+    if (old self).has_read(key) { @has_read(key) }
   }
 
   claim if succeeds and action.reads() is some(pattern) {
-    key = pattern.key(old @variables)
-    @reads.has(key) or @puts(key)
+    pattern.is_bound(old @variables) and every key: Key {
+      if pattern.names(key, old @variables) { @has_read(key) or @puts(key) }
+    }
   }
 
   // Only a `write` puts a value, and nothing else changes one that has been put.
@@ -175,6 +217,15 @@ fn Transaction.perform(edit self, action: Action, store: Store) -> Effect? fails
   }
 
   match action {
+    :read(pattern) if pattern.total is some(total) => {
+      span = @span(pattern)
+      :read_total(total, span, @add_up(total, span, store))
+    }
+    :touch(pattern) if pattern.total is some(total) => {
+      span = @span(pattern)
+      @touched_spans.push(TouchedSpan { span, writes_before: @writes.size })
+      :touched_total(total, span, @add_up(total, span, store))
+    }
     :read(pattern) => {
       key = @key(pattern)
       :read(key, @read(key, store))
@@ -229,9 +280,36 @@ fn Transaction.read(edit self, key: Key, store: Store) -> Value {
   value
 }
 
+// Works out a total into the next variable.
+fn Transaction.add_up(edit self, total: Total, span: Span, store: Store) -> Value fails Fault {
+  value = total.of(@records_in(span, store))
+  @read_spans.push(span)
+  @variables.push(value)
+  value
+}
+
+fn Transaction.records_in(self, span: Span, store: Store) -> Records {
+  claim every key: Key { span.selects(result, key, @sees(key, store)) }
+
+  var found = store.records_in(span, @snapshot)
+  for key, write in @writes {
+    if write is :put(value) and span.fits(key) { records.apply(edit found, Change { key, value }) }
+  }
+
+  found
+}
+
 // A key with none in it usually comes from looking up something that doesn't exist.
 fn Transaction.key(self, pattern: Pattern) -> Key fails Fault {
   key = pattern.key(@variables)
-  if key.parts.has(:absent) { fail Fault { message: "{key} has none in its key" } }
+  if key.parts.has(:absent) { fail none_in_key(key.text()) }
   key
 }
+
+fn Transaction.span(self, pattern: Pattern) -> Span fails Fault {
+  span = pattern.span(@variables)
+  if span.parts.has(:exactly(:absent)) { fail none_in_key(span.text()) }
+  span
+}
+
+fn none_in_key(key: Str) -> Fault { Fault { message: "{key} has none in its key" } }

@@ -1,8 +1,13 @@
+import ./helpers
+
 fn key_of(slot: Int) -> Key { Key { table_name: "t", parts: [:number(slot)] } }
 
 // t[1] is 10, and there are no other records.
 fn new_store() -> Store {
-  Store.new(Frozen.of(Map.of_pairs([(key_of(1), Value.number(10))])))
+  Store.new(
+    Frozen.of(Map.of_pairs([(key_of(1), Value.number(10))])),
+    helpers.shapes_of([helpers.span_of("*"), helpers.span_of("1 *")]),
+  )
 }
 
 fn template_of(body: Str) -> Template {
@@ -53,4 +58,35 @@ test "a requirement or a fault stops it" {
   expect finished("require k == 1; require k == 2") fails Stop.unmet_requirement(3)
   expect finished("read a = t[2]; read b = t[a]") fails Stop.fault(3, "t[none] has none in its key")
   expect finished("require k") fails Stop.fault(2, "expected true or false, but got 1")
+}
+
+test "a total has the snapshot's records, with the transaction's earlier writes and removals" {
+  steps = [
+    "read a = sum t[*]",
+    "write t[2] = 5; write t[2, 2] = 7; write u[2] = 9",
+    "touch b = sum t[*]",
+    "write t[1] = none; touch v = t[3]",
+    "read c = sum t[*]; read d = count t[*]",
+    "write t[2] = 6",
+    "show a, b, c, d",
+  ]
+
+  expect finished(steps.join("; ")).shown.map(values => records.listed(values)) == ["10, 15, 5, 1"]
+}
+
+test "a touched total writes no record" {
+  transaction = finished("touch n = count t[*]")
+  expect transaction.writes.is_empty()
+  expect transaction.touched_spans.map(touch => touch.span) == [helpers.span_of("*")]
+}
+
+test "a total is stopped by none in its key, or by a value that isn't a number" {
+  expect finished("read a = t[2]; touch n = count t[a, *]") fails Stop.fault(
+    3,
+    "t[none, *] has none in its key",
+  )
+  expect finished("write t[2] = true; read n = max t[*]") fails Stop.fault(
+    3,
+    "expected a number, but got true",
+  )
 }

@@ -41,6 +41,8 @@ fn effect_text(effect: Effect, template: Template) -> Text {
   match effect {
     :read(key, value) => "read {key} = {value}"
     :touched(key, value) => "touch {key} = {value}"
+    :read_total(total, span, value) => "read {total.name} {span} = {value}"
+    :touched_total(total, span, value) => "touch {total.name} {span} = {value}"
     :wrote(key, value) => "write {key} = {value}"
     :skipped_write(key) => "skip the write to {key}"
     :set(variable, value) => "let {template.variable_names[variable]} = {value}"

@@ -12,8 +12,11 @@ pub proof fn missed_write_is_exposed(
 ) {
   require ours.follows(reader) and ours.steps_taken == reader.steps.size
   require theirs.follows(writer) and theirs.steps_taken == writer.steps.size
-  require ours.reads.has(key) and theirs.puts(key)
-  require every common: Key { not (ours.writes.has(common) and theirs.writes.has(common)) }
+  require ours.has_read(key) and theirs.puts(key)
+  require every common: Key {
+    not (ours.has_written(common) and theirs.has_written(common))
+  }
+
   claim exposes(reader, writer)
 
   if reader.steps.find_where(step => ours.reads_by(step.action, key)) is some(read_at)
@@ -62,7 +65,10 @@ proof fn writes_differ(
   require unification.allows(meeting.common, key.parts)
   require any our_key, _ in ours.writes { our_write.names(our_key, ours.variables) }
   require any their_key, _ in theirs.writes { their_write.names(their_key, theirs.variables) }
-  require every common: Key { not (ours.writes.has(common) and theirs.writes.has(common)) }
+  require every common: Key {
+    not (ours.has_written(common) and theirs.has_written(common))
+  }
+
   claim not meeting.must_match(our_write, their_write)
 
   prove every our_key: Key {
