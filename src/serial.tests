@@ -5,6 +5,9 @@ const bodies = [
   "read v = x[a]; write x[b] = v",
   "read v = x[a]; read w = x[b]; show v, w",
   "write x[a] = b",
+  "read n = count x[*]; write x[a] = b; show n",
+  "read n = sum x[*]; show n",
+  "read v = x[a]; write x[b] = none",
 ]
 
 const start = "x[1] = 10; x[2] = 20; x[3] = 30"
@@ -42,6 +45,22 @@ test "write skew is a cycle" {
 test "a reader can turn two harmless writers into a cycle" {
   expect verdict_on("p begin t0(1, 2); q run t2(1, 5); r run t1(1, 2); p commit")
     == "q saw_write x[1]; r missed_write x[2]; p missed_write x[1]"
+}
+
+test "a total comes before each write that it missed, and after each that it saw" {
+  expect verdict_on("p begin t4(0, 0); q run t2(4, 5); r run t2(5, 5); p commit") == "p q r"
+  expect verdict_on("q run t2(4, 5); p begin t4(0, 0); r run t2(5, 5); p commit") == "q p r"
+  expect verdict_on("p run t3(4, 5); q run t3(5, 5); r run t3(4, 6)") == "p q r"
+}
+
+test "a cycle through a total names the record that was made, changed or removed" {
+  expect verdict_on("p begin t3(4, 1); q run t3(5, 1); p commit")
+    == "q missed_write x[4]; p missed_write x[5]"
+  expect verdict_on("p begin t3(1, 1); q run t5(1, 2); p commit")
+    == "q missed_write x[1]; p missed_write x[2]"
+  expect verdict_on(
+    "p begin t0(1, 2); q run t2(1, 5); s run t2(7, 5); r run t4(0, 0); t run t2(8, 5); p commit"
+  ) == "q saw_write x[1]; r missed_write x[2]; p missed_write x[1]"
 }
 
 // Running r, p, q and s would show the same and leave the same, but it swaps two writes of x[3].
