@@ -75,6 +75,26 @@ test "a variable of one run has nothing to do with its namesake in another" {
   expect first_link("read v = x[a]; write y[b] = 1", "write x[a] = 1; write y[b] = 1") == :exposed
 }
 
+test "a total is a read of every key that fits, and its stars needn't be equal" {
+  expect first_link("read n = count x[a, *]; write x[a, b] = 1", "write x[a, b] = 1") == :exposed
+  expect first_link("write x[1, 2] = none", "read n = sum x[*, *]") == :feeds
+  expect first_link("read n = sum x[1, *]", "write x[2, a] = 1") is none
+  expect first_link("read n = sum x[*]", "write x[a, b] = 1") is none
+  expect first_link("touch n = sum x[1, *]", "touch n = min x[*, 2]") == :contends
+}
+
+test "a touched total covers a link if it's sure to share a key with the other's writes" {
+  expect first_link("touch n = count x[a, *]", "write x[a, b] = 1") == :covered
+  expect first_link("read v = x[a, b]; touch n = max x[a, *]", "write x[a, b] = 1") == :covered
+  expect first_link("read v = x[a, b]; touch n = max x[b, *]", "write x[a, b] = 1") == :exposed
+  expect first_link("read v = x[a]; write y[a, b] = 1", "write x[b] = 1; touch n = sum y[b, *]")
+    == :covered
+  expect first_link("read v = x[a]; write y[a, b] = 1", "write x[b] = 1; read n = sum y[b, *]")
+    == :exposed
+  expect first_link("read v = x[1]; touch n = sum y[a, *]", "write x[1] = 1; touch n = sum y[*, b]")
+    == :covered
+}
+
 test "all the links between two templates are listed" {
   both = templates_of(["read v = x[a]; write y[a] = v", "read v = y[a]; write x[a] = v"])
   expect links(both, 0, 1).map(link => (link.from.step, link.kind, link.to.step))

@@ -19,8 +19,8 @@ test "whenever one session loses to another, the printed graph has that conflict
     for winner in 0..written.size {
       schedule = schedules.parse("p begin t{loser}(1, 1)\nq run t{winner}(1, 1)\np commit", written)
       trace = sessions.play(records_of(""), written, schedule).trace
-      if trace.last()?.happening is some(:lost(:record(key))) {
-        expect has_row(graph, winner, loser, key.table_name)
+      if trace.last()?.happening is some(:lost(clash)) {
+        expect has_row(graph, winner, loser, "{clash}".cut('[').0)
       }
     }
   }

@@ -2,6 +2,7 @@ import random
 import ./records { Key, Records, Value }
 import ./spans { Part, Shapes, Span }
 import ./templates { Template }
+import ./totals { Total }
 
 pub const bank: Str = embed "../examples/bank.templates"
 
@@ -19,7 +20,8 @@ pub fn source_of(bodies: [Str]) -> Text {
 pub fn templates_of(bodies: [Str]) -> List<Template> { templates.parse(source_of(bodies)) }
 
 // Generated templates use two tables and a few keys, so that they often conflict. `latest` is the
-// value of the most recent read, so some keys depend on the data.
+// value of the most recent read, so some keys depend on the data. Reading a key with stars takes a
+// total, and a write has `b` in their place.
 pub type TableName = x | y
 
 pub table KeyText | text: Str {
@@ -34,6 +36,12 @@ pub table KeyText | text: Str {
   swapped         | "b, a"
   constants       | "0, 1"
   same_constants  | "1, 1"
+  all             | "*"
+  row             | "a, *"
+  latest_row      | "latest, *"
+  column          | "*, b"
+  fixed_column    | "*, 1"
+  all_pairs       | "*, *"
 }
 
 pub type Verb = read | also_read | touch | write | write_if_even | remove_if_even | require_odd
@@ -45,6 +53,19 @@ pub type Sketches = List<Sketch> where it.size <= 4
 pub const key_families: List<List<KeyText>> = [
   [:a, :b, :one, :latest, :pair, :fixed_pair],
   [:pair, :fixed_pair, :twice, :twice_latest, :swapped, :constants, :same_constants],
+  [
+    :a,
+    :latest,
+    :all,
+    :pair,
+    :swapped,
+    :twice,
+    :row,
+    :latest_row,
+    :column,
+    :fixed_column,
+    :all_pairs,
+  ],
 ]
 
 pub fn random_sketches(edit rng: random.Rng, most: Int, keys: [KeyText]) -> List<Sketch> {
@@ -68,12 +89,15 @@ pub fn sketched_source(sketches: [Sketch]) -> Text {
     var steps: List<Text> = ["let sum0 = a + 2 * b"], reads = 0
     for step in sketch {
       latest = if reads == 0 { "b" } else { "key{reads}" }
-      record = "{step.table_name.name}[{step.key.text.replace("latest", latest)}]"
+      key = "{step.table_name.name}[{step.key.text.replace("latest", latest)}]"
+      total = Total.all[(reads + sketch.size) % Total.all.size]
+      source = if key.has('*') { "{total.name} {key}" } else { key }
+      record = key.replace("*", "b")
       sum = "sum{reads}"
       match step.verb {
         :read | :also_read | :touch => {
           reads += 1
-          steps.push("{if step.verb is :touch { "touch" } else { "read" }} v{reads} = {record}")
+          steps.push("{if step.verb is :touch { "touch" } else { "read" }} v{reads} = {source}")
           steps.push("let sum{reads} = ({sum} * 31 + v{reads} ?? 5) % 1009")
           steps.push("let key{reads} = v{reads} ?? 0 % 2; show v{reads}")
         }

@@ -2,13 +2,16 @@
 // some one-at-a-time order of the templates as they were written. The model tries every order, on
 // a plain Map with no snapshots, and knows nothing of links or cycles.
 import random
+import ./expressions { Term }
 import ./helpers { Sketch, Sketches, random_sketches, records_of }
 import ./records { Key, Records, Value }
 import ./repairs
 import ./schedules { Call, Event, Schedule }
-import ./serial
+import ./serial { Dependency, Reason, Verdict }
 import ./sessions { Commit }
 import ./templates { Pattern, Template }
+import ./totals { Total }
+import ./transactions { Transaction }
 
 fn key_of(pattern: Pattern, variables: [Value]) -> Key {
   parts = pattern.terms.map(term => match term {
@@ -20,11 +23,40 @@ fn key_of(pattern: Pattern, variables: [Value]) -> Key {
   Key { table_name: pattern.table_name, parts }
 }
 
+// Looks at every record. The sketches only write small numbers.
+fn total_of(state: Records, total: Total, pattern: Pattern, variables: [Value]) -> Value {
+  numbers = state.filter_map((key, value) => {
+    :number(number) = value else panic("it's a number")
+    if fits(key, pattern, variables) { number } else { none }
+  })
+
+  found = match total {
+    :count => numbers.size
+    :sum => numbers.sum()
+    :min => numbers.min() else return :absent
+    :max => numbers.max() else return :absent
+  }
+
+  :number(found)
+}
+
+fn fits(key: Key, pattern: Pattern, variables: [Value]) -> Bool {
+  if key.parts.size != pattern.terms.size { return false }
+  terms = List.filled_by(key.parts.size, at => {
+    if pattern.terms[at] is :star { Term.literal(key.parts[at]) } else { pattern.terms[at] }
+  })
+
+  key_of(Pattern { table_name: pattern.table_name, terms }, variables) == key
+}
+
 // Returns what the call shows, or none if a requirement stops it.
 fn run_alone(edit state: Records, template: Template, call: Call) -> List<List<Value>>? {
   var variables = copy call.arguments, shown = List<List<Value>>()
   for step in template.steps {
     match step.action {
+      :read(pattern) | :touch(pattern) if pattern.total is some(total) => {
+        variables.push(total_of(state, total, pattern, variables))
+      }
       :read(pattern) | :touch(pattern) => {
         variables.push(state.get(key_of(pattern, variables)) else :absent)
       }
@@ -82,7 +114,53 @@ fn random_schedule(edit rng: random.Rng, template_count: Size) -> Schedule {
   schedule
 }
 
-// Also checks that the program's own verdict doesn't miss an anomaly.
+// Whether that's a true reason for one commit to come before the other.
+fn is_true_of(commits: [Commit], link: Dependency) -> Bool {
+  (first, second) = (commits[link.earlier].transaction, commits[link.later].transaction)
+  link.earlier != link.later and match link.reason {
+    :missed_write =>
+      has_read(first, link.key) and has_put(second, link.key) and link.later >= first.snapshot
+    :saw_write =>
+      has_put(first, link.key) and has_read(second, link.key) and link.earlier < second.snapshot
+    :replaced_write =>
+      has_put(first, link.key) and has_put(second, link.key) and link.earlier < link.later
+  }
+}
+
+fn has_read(transaction: Transaction, key: Key) -> Bool {
+  transaction.reads.has(key) or transaction.read_spans.any(span => span.fits(key))
+}
+
+fn has_put(transaction: Transaction, key: Key) -> Bool {
+  transaction.writes.get(key) is some(:put(_))
+}
+
+// An order goes against no true reason, and a cycle is a ring of them.
+fn check_verdict(verdict: Verdict, commits: [Commit]) {
+  match verdict {
+    :order(order) => for at, later in order {
+      for earlier in order[at + 1..] {
+        for key in commits[earlier].transaction.writes.keys()
+            + commits[later].transaction.writes.keys() {
+          expect not Reason.all.any(reason => is_true_of(commits, Dependency {
+            earlier,
+            later,
+            reason,
+            key,
+          }))
+        }
+      }
+    }
+    :cycle(cycle) => {
+      expect cycle.size >= 2 and Set.of(cycle.map(link => link.later)).size == cycle.size
+      for at, link in cycle {
+        expect is_true_of(commits, link) and link.later == cycle[(at + 1) % cycle.size].earlier
+      }
+    }
+  }
+}
+
+// Also checks the program's own verdict.
 fn is_serializable(
   written: [Template],
   played: [Template],
@@ -95,7 +173,9 @@ fn is_serializable(
   for change in outcome.changes { records.apply(edit goal, change) }
 
   has_order = some_order_reaches(goal, base, outcome.commits, written, schedule.calls)
-  if serial.judge(base, written, schedule, outcome) is :order(_) {
+  verdict = serial.judge(base, written, schedule, outcome)
+  check_verdict(verdict, outcome.commits)
+  if verdict is :order(_) {
     expect has_order
   } else {
     expect played == written and not repairs.repair(written).cycles.is_empty()
