@@ -1,7 +1,9 @@
 # Notes
 
 ## Open questions about the spec
-None.
+- Should `run` and `compare` still print "Repairs:" or "Nothing needs repair." above the sessions
+  when the scripts have totals? The ticket's sample outputs leave those lines out, but its words say
+  that a total is treated as any read is, with its cycle named. So they're printed, as always.
 
 ## Rules that must always hold
 1. The committed runs of my repaired scripts always match some one-at-a-time order, even when

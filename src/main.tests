@@ -528,3 +528,359 @@ test "a reader that goes away ends the tool with 141" with scenarios {
     expect process.wait_for_exit(1m) == 141
   })
 }
+
+const ledgers = """
+  ledger["ann", 1] = 100
+  ledger["ann", 2] = -30
+  ledger["ann", 2, "note"] = "rent"
+  ledger["bob", 1] = 50
+  booked["lathe", 14, "ann"] = true
+  count[] = 7
+
+  """
+
+const book = """
+  template book(machine, day, who)
+    read n = count booked[machine, day, *]
+    require n < 2
+    write booked[machine, day, who] = true
+  end
+
+  """
+
+// Runs a test's commands on a machine whose store, db, has two ledgers and a booking.
+fn with_ledgers(scene: fn()) {
+  scenarios.run(main, autostart: false, files: [("start.records", ledgers)], () => {
+    write_file("book.templates", book)
+    expect run_command("load db start.records") == CommandResult { stdout: "Loaded 6 records.\n" }
+    scene()
+  })
+}
+
+test "a total is of the snapshot, with the session's own writes and removals" with scenarios {
+  with_ledgers(() => {
+    scripts = """
+      template statement(who)
+        read count = count ledger[who, *]
+        read sum = sum ledger[who, *]
+        read low = min ledger[who, *]
+        read high = max ledger[*, 1]
+        show count, sum, low, high
+      end
+      template amend(who)
+        write ledger[who, 1] = none
+        write ledger[who, 3] = 5
+        read left = sum ledger[who, *]
+        read plain = count[]
+      end
+
+      """
+    write_file("totals.templates", scripts)
+    calls = """
+      early begin statement("ann")
+      fix run amend("ann")
+      early commit
+      late run statement("cy")
+
+      """
+    write_file("totals.sessions", calls)
+    stdout = """
+      Nothing needs repair.
+      Sessions:
+        early  begin statement("ann")
+        fix    begin amend("ann")
+        fix    write ledger["ann", 1] = none
+        fix    write ledger["ann", 3] = 5
+        fix    read sum ledger["ann", *] = -25
+        fix    read count[] = 7
+        fix    committed
+        early  read count ledger["ann", *] = 2
+        early  read sum ledger["ann", *] = 70
+        early  read min ledger["ann", *] = -30
+        early  read max ledger[*, 1] = 100
+        early  show 2, 70, -30, 100
+        early  committed
+        late   begin statement("cy")
+        late   read count ledger["cy", *] = 0
+        late   read sum ledger["cy", *] = 0
+        late   read min ledger["cy", *] = none
+        late   read max ledger[*, 1] = 50
+        late   show 0, 0, none, 50
+        late   committed
+      Changed records:
+        ledger["ann", 1] = none
+        ledger["ann", 3] = 5
+      Same as one at a time: early, fix, late
+
+      """
+    expect run_command("run db totals.templates totals.sessions") == CommandResult { stdout }
+  })
+}
+
+test "two bookings that count one day clash once repaired, and another day's doesn't"
+    with scenarios {
+  with_ledgers(() => {
+    calls = """
+      bob begin book("lathe", 14, "bob")
+      cy begin book("lathe", 14, "cy")
+      dan begin book("lathe", 15, "dan")
+      bob commit
+      cy commit
+      dan commit
+
+      """
+    write_file("book.sessions", calls)
+    stdout = """
+      == Without the repairs ==
+      Sessions:
+        bob  begin book("lathe", 14, "bob")
+        cy   begin book("lathe", 14, "cy")
+        dan  begin book("lathe", 15, "dan")
+        bob  read count booked["lathe", 14, *] = 1
+        bob  requirement met
+        bob  write booked["lathe", 14, "bob"] = true
+        bob  committed
+        cy   read count booked["lathe", 14, *] = 1
+        cy   requirement met
+        cy   write booked["lathe", 14, "cy"] = true
+        cy   committed
+        dan  read count booked["lathe", 15, *] = 0
+        dan  requirement met
+        dan  write booked["lathe", 15, "dan"] = true
+        dan  committed
+      Changed records:
+        booked["lathe", 14, "bob"] = true
+        booked["lathe", 14, "cy"] = true
+        booked["lathe", 15, "dan"] = true
+      No one-at-a-time order fits these reads and writes:
+        bob read booked["lathe", 14, "cy"] before cy overwrote it
+        cy read booked["lathe", 14, "bob"] before bob overwrote it
+
+      == With the repairs ==
+      Repairs:
+        book touches booked[machine, day, *] (line 2), to break C1: book -> book -> book
+      Sessions:
+        bob  begin book("lathe", 14, "bob")
+        cy   begin book("lathe", 14, "cy")
+        dan  begin book("lathe", 15, "dan")
+        bob  touch count booked["lathe", 14, *] = 1
+        bob  requirement met
+        bob  write booked["lathe", 14, "bob"] = true
+        bob  committed
+        cy   touch count booked["lathe", 14, *] = 1
+        cy   requirement met
+        cy   write booked["lathe", 14, "cy"] = true
+        cy   rolled back: another session wrote booked["lathe", 14, *] first
+        dan  touch count booked["lathe", 15, *] = 0
+        dan  requirement met
+        dan  write booked["lathe", 15, "dan"] = true
+        dan  committed
+      Changed records:
+        booked["lathe", 14, "bob"] = true
+        booked["lathe", 15, "dan"] = true
+      Same as one at a time: bob, dan
+
+      """
+    expect run_command("compare db book.templates book.sessions") == CommandResult { stdout }
+  })
+}
+
+test "a touched total clashes with a write under it, whichever commits first" with scenarios {
+  with_ledgers(() => {
+    write_file("amended", "ledger[\"ann\", 1] = none\nledger[\"ann\", 3] = 5\n")
+    expect run_command("load db amended").exit_code == 0
+    scripts = """
+      template close(who)
+        touch total = sum ledger[who, *]
+        write closing[who] = total
+      end
+      template post(who, n, amount)
+        write ledger[who, n] = amount
+      end
+
+      """
+    write_file("close.templates", scripts)
+    calls = """
+      p begin post("bob", 2, 10)
+      q begin post("ann", 4, 1)
+      c run close("bob")
+      p commit
+      d begin close("ann")
+      q commit
+      d commit
+
+      """
+    write_file("close.sessions", calls)
+    stdout = """
+      Nothing needs repair.
+      Sessions:
+        p  begin post("bob", 2, 10)
+        q  begin post("ann", 4, 1)
+        c  begin close("bob")
+        c  touch sum ledger["bob", *] = 50
+        c  write closing["bob"] = 50
+        c  committed
+        p  write ledger["bob", 2] = 10
+        p  rolled back: another session wrote ledger["bob", 2] first
+        p  begin post("bob", 2, 10)
+        p  write ledger["bob", 2] = 10
+        p  committed
+        d  begin close("ann")
+        q  write ledger["ann", 4] = 1
+        q  committed
+        d  touch sum ledger["ann", *] = -25
+        d  write closing["ann"] = -25
+        d  rolled back: another session wrote ledger["ann", *] first
+        d  begin close("ann")
+        d  touch sum ledger["ann", *] = -24
+        d  write closing["ann"] = -24
+        d  committed
+      Changed records:
+        closing["ann"] = -24
+        closing["bob"] = 50
+        ledger["ann", 4] = 1
+        ledger["bob", 2] = 10
+      Same as one at a time: c, p, q, d
+
+      """
+    expect run_command("run db close.templates close.sessions --retry") == CommandResult { stdout }
+  })
+}
+
+test "a total is rolled back for an overflow, a wrong kind of value or none in its key"
+    with scenarios {
+  with_ledgers(() => {
+    scripts = """
+      template edge(second, third)
+        write big[1] = 9223372036854775807
+        write big[3] = third
+        write big[2] = second
+        read total = sum big[*]
+      end
+      template owed(machine)
+        read who = owner[machine]
+        read n = count ledger[who, *]
+      end
+
+      """
+    write_file("edge.templates", scripts)
+    calls = """
+      a run edge(2, -1)
+      b run edge("x", true)
+      c run owed("drill")
+      d run edge(1, -1)
+
+      """
+    write_file("edge.sessions", calls)
+    stdout = """
+      Nothing needs repair.
+      Sessions:
+        a  begin edge(2, -1)
+        a  write big[1] = 9223372036854775807
+        a  write big[3] = -1
+        a  write big[2] = 2
+        a  rolled back: line 5: 9223372036854775808 doesn't fit in 64 bits
+        b  begin edge("x", true)
+        b  write big[1] = 9223372036854775807
+        b  write big[3] = true
+        b  write big[2] = "x"
+        b  rolled back: line 5: expected a number, but got "x"
+        c  begin owed("drill")
+        c  read owner["drill"] = none
+        c  rolled back: line 9: ledger[none, *] has none in its key
+        d  begin edge(1, -1)
+        d  write big[1] = 9223372036854775807
+        d  write big[3] = -1
+        d  write big[2] = 1
+        d  read sum big[*] = 9223372036854775807
+        d  committed
+      Changed records:
+        big[1] = 9223372036854775807
+        big[2] = 1
+        big[3] = -1
+      Same as one at a time: d
+
+      """
+    expect run_command("run db edge.templates edge.sessions") == CommandResult { stdout }
+  })
+}
+
+test "check shows a total by its key alone" with scenarios {
+  with_ledgers(() => {
+    stdout = """
+      Possible conflicts:
+        book  -> book  read-write, exposed  booked
+        book  -> book  write-read           booked
+        book  -> book  write-write          booked
+
+      Dangerous cycles:
+        C1: book -> book -> book
+          book reads booked[machine, day, *] (line 2), which another book overwrites (line 4)
+          book reads booked[machine, day, *] (line 2), which another book overwrites (line 4)
+
+      Repairs:
+        book touches booked[machine, day, *] (line 2), to break C1: book -> book -> book
+
+      """
+    expect run_command("check book.templates") == CommandResult { exit_code: 1, stdout }
+  })
+}
+
+test "repair touches a total only where it's needed" with scenarios {
+  with_ledgers(() => {
+    scripts = """
+      template withdraw(who, n, amount)
+        read left = sum ledger[who, *]
+        require left >= amount
+        write ledger[who, n] = 0 - amount
+      end
+      template issue(part, n)
+        read stock = sum moves[part, *]
+        require stock > 0
+        write last[part] = n
+        write moves[part, n] = -1
+      end
+      template stocktake()
+        read all = sum moves[*, *]
+        show all
+      end
+
+      """
+    write_file("shop.templates", scripts)
+    stdout = """
+      template withdraw(who, n, amount)
+        # Was a read. This breaks the cycle C1: withdraw -> withdraw -> withdraw
+        touch left = sum ledger[who, *]
+        require left >= amount
+        write ledger[who, n] = 0 - amount
+      end
+      template issue(part, n)
+        read stock = sum moves[part, *]
+        require stock > 0
+        write last[part] = n
+        write moves[part, n] = -1
+      end
+      template stocktake()
+        read all = sum moves[*, *]
+        show all
+      end
+
+      """
+    expect run_command("repair shop.templates") == CommandResult { stdout }
+  })
+}
+
+test "a star in a write is a mistake" with scenarios {
+  with_ledgers(() => {
+    scripts = """
+      template clear(who)
+        read n = count ledger[who, *]
+        write ledger[who, *] = none
+      end
+
+      """
+    write_file("bad.templates", scripts)
+    expect run_command("check bad.templates")
+      == failure(2, "bad.templates:3:21: only a total's key can have a * in it")
+  })
+}
