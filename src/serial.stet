@@ -4,7 +4,7 @@ import graph { Graph }
 import ./records { Key, Records }
 import ./schedules { Event, Schedule }
 import ./sessions { Commit, Outcome }
-import ./snapshots { Time }
+import ./snapshots { Time, Writes }
 import ./spans { Shapes, Span }
 import ./templates { Template }
 
@@ -29,17 +29,16 @@ pub fn judge(
 ) -> Verdict {
   claim if result is :order(order) { replays(base, written, schedule, outcome, order) }
 
-  count = outcome.commits.size
   found = dependencies(outcome.commits)
-  needs = Graph.from_edges(found.node_count, found.named.keys() + found.unnamed) else {
+  needs = Graph.from_edges(found.node_count, found.edges) else {
     panic("there are fewer than 2^30 commits and dependencies")
   }
 
   sorted = needs.reverse_toposort() catch cycle {
-    return :cycle(explain(needs, cycle, found, count))
+    return :cycle(explain(needs, cycle, found, outcome.commits))
   }
 
-  order = sorted.map(node => Size(node)).filter(node => node < count)
+  order = sorted.map(node => Size(node)).filter(node => node < outcome.commits.size)
   if not replays(base, written, schedule, outcome, order) {
     panic("an order that respects every dependency gives the same results")
   }
@@ -72,36 +71,41 @@ pub fn replays(
       == order.map(position => outcome.commits[position].transaction.shown)
 }
 
-// The nodes of this graph are the commits, and then some junctions, which `add_junctions` explains.
-// Each edge is `(later, earlier)`, and any way from one commit to the next has just one that's in
-// `named`.
+// The nodes of this graph are the commits, and then the junctions that `add_junctions` explains.
+// Each edge is `(later, earlier)`. Those from totals aren't `named` until they're in a cycle.
 type Dependencies {
   node_count: Size,
+  edges: List<(Int, Int)> = [],
   named: Map<(Int, Int), Dependency> = Map(),
-  unnamed: List<(Int, Int)> = [],
-  // The commits that put each record, in order. A touch adds no version, so nothing depends on it.
-  writers: Map<Key, List<Size>> = Map(),
 }
 
+// Only the nearest writers of a record are needed, since the others follow from those. A touch adds
+// no version, so nothing depends on it.
 fn dependencies(commits: [Commit]) -> Dependencies {
-  var found = Dependencies { node_count: commits.size }
+  var found = Dependencies { node_count: commits.size }, writers = Map<Key, List<Size>>()
   for position, commit in commits {
     for key, write in commit.transaction.writes {
       if write is :touch { continue }
-      edit so_far = found.writers.get_or_insert(key, [])
-      previous = so_far.last()
+      edit so_far = writers.get_or_insert(key, [])
+      if so_far.last() is some(previous) { found.add(previous, position, :replaced_write, key) }
       so_far.push(position)
-      if previous is some(writer) { found.add(writer, position, :replaced_write, key) }
     }
   }
 
-  puts = puts_by_span(commits)
-  first_junctions = Map.of_pairs(puts.map((span, within) => (span, found.add_junctions(within))))
+  span_writers = writers_by_span(commits)
+  junctions = Map.of_pairs(span_writers.map((span, all) => (span, found.add_junctions(all))))
   for position, commit in commits {
-    snapshot = commit.transaction.snapshot
-    for key in commit.transaction.reads { found.add_read(position, snapshot, key) }
+    for key in commit.transaction.reads {
+      all = writers.get(key) else continue
+      visible = all.partition_point(writer => writer < commit.transaction.snapshot)
+      if all.get(visible - 1) is some(seen) { found.add(seen, position, :saw_write, key) }
+      if all.get(visible) is some(missed) and missed != position {
+        found.add(position, missed, :missed_write, key)
+      }
+    }
+
     for span in commit.transaction.read_spans {
-      found.add_total(position, snapshot, puts[span], first_junctions[span])
+      found.add_total(position, commit.transaction.snapshot, span_writers[span], junctions[span])
     }
   }
 
@@ -109,98 +113,100 @@ fn dependencies(commits: [Commit]) -> Dependencies {
 }
 
 fn Dependencies.add(edit self, earlier: Size, later: Size, reason: Reason, key: Key) {
+  @edges.push((later, earlier))
   @named[(later, earlier)] = Dependency { earlier, later, reason, key }
 }
 
-// Only the nearest writers of a record are needed, since the others follow from those.
-fn Dependencies.add_read(edit self, reader: Size, snapshot: Time, key: Key) {
-  all = @writers.get(key) else return
-  visible = all.partition_point(writer => writer < snapshot)
-  (seen, missed) = (all.get(visible - 1), all.get(visible))
-  if seen is some(writer) { @add(writer, reader, :saw_write, key) }
-  if missed is some(writer) and writer != reader { @add(reader, writer, :missed_write, key) }
-}
-
-type Put { writer: Size, key: Key }
-
-// For the span of each total, the writes that fit it, in order.
-fn puts_by_span(commits: [Commit]) -> Map<Span, List<Put>> {
-  var puts = Map<Span, List<Put>>(), shapes = Shapes()
+// For the span of each total, the commits that put a record in it, in order.
+fn writers_by_span(commits: [Commit]) -> Map<Span, List<Size>> {
+  var writers = Map<Span, List<Size>>(), shapes = Shapes()
   for commit in commits {
     for span in commit.transaction.read_spans {
-      puts[span] = []
+      writers[span] = []
       shapes.add(span.table_name, span.stars())
     }
   }
 
-  for writer, commit in commits {
+  for position, commit in commits {
     for key, write in commit.transaction.writes {
       if write is :touch { continue }
       for span in shapes.around(key) {
-        if edit puts.get(span) is some(within) { within.push(Put { writer, key }) }
+        edit so_far = writers.get(span) else continue
+        if so_far.last() != position { so_far.push(position) }
       }
     }
   }
 
-  puts
+  writers
 }
 
-// An edge between each total of a span and each write in it could fill the memory. So each write
-// gets two junctions: one that comes before it and all later ones, and one that comes after it and
-// all earlier ones. Returns the first.
-fn Dependencies.add_junctions(edit self, puts: [Put]) -> Size {
+// An edge between each total of a span and each of its writers could fill the memory. So each
+// writer gets two junctions: one that comes before it and all later ones, and one that comes after
+// it and all earlier ones. Returns the first junction.
+fn Dependencies.add_junctions(edit self, writers: [Size]) -> Size {
   first = @node_count
-  @node_count += 2 * puts.size
-  for at, put in puts {
+  @node_count += 2 * writers.size
+  for at, writer in writers {
     (before, after) = (first + 2 * at, first + 2 * at + 1)
-    @add(before, put.writer, :missed_write, put.key)
-    @add(put.writer, after, :saw_write, put.key)
-    if at > 0 { @unnamed.extend([(before, before - 2), (after, after - 2)]) }
+    @edges.extend([(writer, before), (after, writer)])
+    if at > 0 { @edges.extend([(before, before - 2), (after, after - 2)]) }
   }
 
   first
 }
 
-// A total reads each key of these writes. Its own are already in order with the record's others.
+// A total comes after the writers in its snapshot, and before the rest. It may be one of them
+// itself, so it only uses a junction for those that committed after it did.
 fn Dependencies.add_total(
   edit self,
   reader: Size,
   snapshot: Time,
-  puts: [Put],
+  writers: [Size],
   first_junction: Size,
 ) {
-  seen = puts.partition_point(put => put.writer < snapshot)
-  later = puts.partition_point(put => put.writer <= reader)
-  if seen > 0 { @unnamed.push((reader, first_junction + 2 * seen - 1)) }
-  if later < puts.size { @unnamed.push((first_junction + 2 * later, reader)) }
-  for put in puts[seen..later] {
-    if put.writer != reader { @add_read(reader, snapshot, put.key) }
+  seen = writers.partition_point(writer => writer < snapshot)
+  later = writers.partition_point(writer => writer <= reader)
+  if seen > 0 { @edges.push((reader, first_junction + 2 * seen - 1)) }
+  if later < writers.size { @edges.push((first_junction + 2 * later, reader)) }
+  for writer in writers[seen..later] {
+    if writer != reader { @edges.push((writer, reader)) }
   }
 }
 
-// The cycle that a sort runs into may be long, so this takes the shortest way from its first commit
-// to its last.
+// The cycle that a sort runs into may be long, so this takes the shortest between its two ends.
 fn explain(
   needs: Graph,
   cycle: graph.Cycle,
   found: Dependencies,
-  commit_count: Size,
+  commits: [Commit],
 ) -> List<Dependency> {
-  nodes = cycle.nodes.map(node => Int(node))
-  first = nodes.find_where(node => node < commit_count) else panic("junctions make no cycle")
-  last = nodes.find_last_where(node => node < commit_count) else panic("it has a first commit")
-  way = needs.shortest_path(nodes[first], node => node == nodes[last]) else panic("it's a path")
-  path = way + nodes[last + 1..] + nodes[..=first]
+  stops = cycle.nodes.filter(node => node < commits.size)
+  last = stops[stops.size - 1]
+  way = needs.shortest_path(stops[0], node => node == last) else panic("the cycle is a path")
+  path = way.filter(node => node < commits.size)
+  links = List.filled_by(path.size, at => {
+    (later, earlier) = (path[at], path[(at + 1) % path.size])
+    found.named.get((later, earlier)) else through_total(commits, earlier, later)
+  })
 
-  stops = path.filter(node => node < commit_count)
-  links = List
-    .filled_by(path.size - 1, at => (path[at], path[at + 1]))
-    .filter_map(edge => found.named.get(edge))
-  List
-    .filled_by(links.size, at => Dependency {
-      ..links[at],
-      later: stops[at],
-      earlier: stops[at + 1],
-    })
-    .reversed()
+  links.reversed()
+}
+
+// Names a record that one of these two put, and that fits a total of the other's.
+fn through_total(commits: [Commit], earlier: Size, later: Size) -> Dependency {
+  (first, second) = (commits[earlier].transaction, commits[later].transaction)
+  if earlier < second.snapshot and put_in(first.writes, second.read_spans) is some(key) {
+    return Dependency { earlier, later, reason: :saw_write, key }
+  }
+
+  key = put_in(second.writes, first.read_spans) else panic("an edge has a reason")
+  Dependency { earlier, later, reason: :missed_write, key }
+}
+
+fn put_in(writes: Writes, read_spans: [Span]) -> Key? {
+  for key, write in writes {
+    if write is :put(_) and read_spans.any(span => span.fits(key)) { return key }
+  }
+
+  none
 }
