@@ -50,10 +50,14 @@ pub type Store {
   touches: SpanTouches,
   pub readonly now: Time,
 }
-  claim @now >= 0 and @touches.now <= @now
+  claim @now >= 0 and @touches.now <= @now and @index.now <= @now
   claim every _, history in @histories { history.last_written <= @now }
   claim every key: Key {
-    if @base.has(key) or @histories.has(key) { @index.lists(key) }
+    every since: Time {
+      if @value_at(key, since) is not :absent or @is_record_written(key, since) {
+        @index.lists(key, since)
+      }
+    }
   }
   claim every method { identical(@base, old @base) }
 
@@ -62,7 +66,7 @@ pub fn Store.new(take base: Frozen<Records>, take shapes: Shapes = Shapes()) -> 
   claim every key: Key { result.value_at(key, 0) == records.value_in(base, key) }
 
   var index = KeyIndex(shapes)
-  for key, _ in base { index.add(key) }
+  for key, _ in base { index.note(key, 0, is_present: true) }
   Store { base, histories: Map(), index, touches: SpanTouches(shapes), now: 0 }
 }
 
@@ -80,14 +84,7 @@ pub fn Store.records_in(self, span: Span, snapshot: Time) -> Records {
   require @index.shapes.has(span)
   claim every key: Key { span.selects(result, key, @value_at(key, snapshot)) }
 
-  keys = @index.keys_in(span)
-  prove every key: Key {
-    if span.covers(key) and @value_at(key, snapshot) is not :absent { keys.has(key) }
-  } by {
-    prove @base.has(key) or @histories.has(key)
-    prove @index.lists(key)
-  }
-
+  keys = @index.keys_in(span, snapshot)
   var found = Records()
   for at, key in keys {
     invariant every other: Key {
@@ -156,11 +153,10 @@ pub fn Store.commit(
   @now += 1
   for touch in touched { @touches.add(touch.span, @now) }
   for key, write in writes {
-    if @index.shapes.has_table(key.table_name) and not (@base.has(key) or @histories.has(key)) {
-      @index.add(key)
-    }
-
     @histories.get_or_insert(key, History {}).add(@now, write)
+    if @index.shapes.has_table(key.table_name) {
+      @index.note(key, @now, is_present: @value_at(key, @now) is not :absent)
+    }
   }
 
   none
@@ -210,7 +206,8 @@ fn Store.is_span_written(self, span: Span, since: Time) -> Bool {
   require @index.shapes.has(span)
   claim result == any key: Key { span.covers(key) and @is_written_since(key, since) }
 
-  @touches.overlaps(span, since) or @index.keys_in(span).any(key => @is_record_written(key, since))
+  @touches.overlaps(span, since)
+    or @index.keys_in(span, since).any(key => @is_record_written(key, since))
 }
 
 // How the newest records differ from those that the store began with, in order of their keys.
