@@ -61,9 +61,8 @@ spec fn interfere(first: Action, second: Action) -> Bool {
     or (first is :touch(_) and second is :touch(_))
 }
 
-// Whether each is a variable of the action's key, at a place where this template has no star.
-pub spec fn are_anchors(terms: [Term], action: Action, template: Template) -> Bool {
-  pattern = pattern_of(action) else return false
+// Whether each is a variable of the pattern, at a place where this template has no star.
+pub spec fn are_anchors(terms: [Term], pattern: Pattern, template: Template) -> Bool {
   every term in terms {
     term is :variable(_) and any at in 0..pattern.terms.size {
       pattern.terms[at] == term and not template.has_star(pattern, at)
@@ -104,6 +103,8 @@ fn Meeting.fixes(self, term: Term, pattern: Pattern) -> read Term? {
 
 // Whether a pattern of our run must share a key with one of theirs.
 inline fn Meeting.must_match(self, ours: Pattern, theirs: Pattern) -> Bool {
+  claim result == @forces_match(ours, theirs)
+
   if ours.table_name != theirs.table_name or ours.terms.size != theirs.terms.size { return false }
   for at, term in ours.terms {
     if term is :star or theirs.terms[at] is :star { continue }
@@ -117,6 +118,9 @@ inline fn Meeting.must_match(self, ours: Pattern, theirs: Pattern) -> Bool {
 // Whether the two runs have to write a common record, if they commit. `written` counts even if its
 // write has a condition, since it's the cause of the conflict.
 fn Meeting.is_covered(self, reader: Template, writer: Template) -> Bool {
+  claim if writer.lists_stars_of(@written) { result == @has_cover(reader, writer) }
+
+  proof templates.stars_are_listed(writer)
   reader.steps.any(our_step => {
     ours = our_step.action.surely_writes() else return false
 
@@ -136,6 +140,8 @@ fn Meeting.is_covered(self, reader: Template, writer: Template) -> Bool {
 // The variables of a key that another run can only match by having the same values, since none of
 // these templates has a star in their place.
 pub fn anchors(templates: [Template], pattern: Pattern) -> List<Term> {
+  claim every template in templates { are_anchors(result, pattern, template) }
+
   var found = List<Term>()
   for at, term in pattern.terms {
     if term is :variable(_) and not templates.any(template => template.has_star(pattern, at)) {
@@ -156,9 +162,13 @@ pub fn may_cover(touch_anchors: [Term], covered: Action) -> Bool {
 // Whether these steps have an exposed link between them.
 pub fn is_exposed(reader: Template, read_at: Size, writer: Template, write_at: Size) -> Bool {
   require read_at < reader.steps.size and write_at < writer.steps.size
+  claim result
+    == (meeting_at(reader, read_at, writer, write_at) is some(meeting)
+      and not meeting.has_cover(reader, writer))
 
   :read(read) = reader.steps[read_at].action else return false
   written = writer.steps[write_at].action.may_write() else return false
+  proof templates.stars_are_listed(writer)
   Meeting.of(read, written) is some(meeting) and not meeting.is_covered(reader, writer)
 }
 

@@ -59,13 +59,41 @@ pub fn KeyIndex.note(edit self, key: Key, time: Time, is_present: Bool) {
   }
 
   @now = time
-  for span in @shapes.around(key) {
-    edit listing = @listings.get_or_insert(span, Listing {})
-    if is_present {
-      listing.present.add(key)
-    } else {
-      _ = listing.present.swap_remove(key)
-      listing.departures.push(Departure { time, key })
+  around = @shapes.around(key)
+  for at, span in around {
+    invariant every done in around[..at] {
+      @listings.get(done) is some(listing) and every since: Time {
+        if is_present or since < time { listing.has(key, since) }
+      }
+    }
+
+    invariant every listed, before in old @listings {
+      @listings.get(listed) is some(listing) and listing.keeps_others(before, key)
+    }
+
+    @listings.get_or_insert(span, Listing {}).note(key, time, is_present)
+  }
+}
+
+fn Listing.note(edit self, key: Key, time: Time, is_present: Bool) {
+  claim every since: Time {
+    if is_present or since < time { @has(key, since) }
+  }
+
+  claim @keeps_others(old self, key)
+
+  if is_present {
+    @present.add(key)
+  } else {
+    _ = @present.swap_remove(key)
+    @departures.push(Departure { time, key })
+  }
+}
+
+spec fn Listing.keeps_others(self, before: Listing, key: Key) -> Bool {
+  every other: Key {
+    every since: Time {
+      if other != key and before.has(other, since) { @has(other, since) }
     }
   }
 }

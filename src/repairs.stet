@@ -118,6 +118,8 @@ fn set_touched(edit templates: List<Template>, read: Place, is_touched: Bool) {
 
   edit action = templates[read.template].steps[read.step].action
   pattern = action.reads() else panic("an exposed link starts at a read")
+
+  // allow(slow-guard): checking the template's shapes costs less than the copy in `take_back`
   action = if is_touched { :touch(pattern) } else { :read(pattern) }
 }
 

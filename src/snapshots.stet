@@ -63,6 +63,7 @@ pub type Store {
 
 // It can only be asked about spans of these shapes.
 pub fn Store.new(take base: Frozen<Records>, take shapes: Shapes = Shapes()) -> Store {
+  claim result.now == 0 and identical(result.base, base)
   claim every key: Key { result.value_at(key, 0) == records.value_in(base, key) }
 
   var index = KeyIndex(shapes)
@@ -151,15 +152,57 @@ pub fn Store.commit(
 
   if @first_clash(snapshot, writes, touched) is some(clash) { return clash }
   @now += 1
-  for touch in touched { @touches.add(touch.span, @now) }
-  for key, write in writes {
-    @histories.get_or_insert(key, History {}).add(@now, write)
-    if @index.shapes.has_table(key.table_name) {
-      @index.note(key, @now, is_present: @value_at(key, @now) is not :absent)
+  for at, touch in touched {
+    invariant every key: Key {
+      every since: Time {
+        @touches.is_touched_since(key, since)
+          == ((old @touches).is_touched_since(key, since)
+            or (since < @now and any done in touched[..at] { done.span.covers(key) }))
+      }
     }
+
+    @touches.add(touch.span, @now)  // allow(slow-guard): a table has only a few shapes
+  }
+
+  spec touches = @touches
+  for key, write in writes {
+    invariant @now == old @now + 1 and identical(@touches, touches)
+    invariant every other: Key {
+      @has_taken(old self, other, if _rest.has(other) { none } else { writes.get(other) })
+    }
+
+    @write(key, write)
   }
 
   none
+}
+
+// Whether the record differs from how it was before by just this write, if any, made now.
+spec fn Store.has_taken(self, before: Store, key: Key, write: Write?) -> Bool {
+  every time: Time {
+    @is_record_written(key, time)
+        == (before.is_record_written(key, time) or (write is not none and time < @now))
+      and @value_at(key, time)
+        == if write is some(:put(value)) and time >= @now {
+          value
+        } else {
+          before.value_at(key, time)
+        }
+  }
+}
+
+fn Store.write(edit self, key: Key, write: Write) {
+  claim @now == old @now and identical(@touches, old @touches)
+  claim every other: Key {
+    @has_taken(old self, other, if other == key { write } else { none })
+  }
+
+  if @index.shapes.has_table(key.table_name) {
+    value = if write is :put(new) { new } else { @value_at(key, @now) }
+    @index.note(key, @now, is_present: value is not :absent)
+  }
+
+  @histories.get_or_insert(key, History {}).add(@now, write)
 }
 
 // Whether it's one of these writes or touches, and has a key that was written after the snapshot.

@@ -46,10 +46,26 @@ pub fn SpanTouches.add(edit self, span: Span, time: Time) {
 
   @now = time
   @latest[span] = time
-  for asker in @shapes.of_table(span.table_name) {
-    if asker.size != span.parts.size { continue }
-    @crossings[Crossing { stars: span.stars(), wider: widened(span, asker) }] = time
+  put_all(edit @crossings, crossings_of(span, @shapes.of_table(span.table_name)), time)
+}
+
+fn put_all(edit times: Map<Crossing, Time>, crossings: [Crossing], time: Time) {
+  claim every crossing: Crossing {
+    times.get(crossing) == if crossings.has(crossing) { time } else { (old times).get(crossing) }
   }
+
+  for crossing in crossings { times[crossing] = time }
+}
+
+fn crossings_of(span: Span, askers: [Stars]) -> List<Crossing> {
+  claim every crossing: Crossing {
+    result.has(crossing) == any asker in askers { crossing.is_of(span, asker) }
+  }
+
+  askers.filter_map(asker => {
+    if asker.size != span.parts.size { return none }
+    Crossing { stars: span.stars(), wider: widened(span, asker) }
+  })
 }
 
 // Whether a span that has this key was touched after that time.
@@ -67,10 +83,39 @@ pub fn SpanTouches.overlaps(self, span: Span, since: Time) -> Bool {
   for stars in @shapes.of_table(span.table_name) {
     if stars.size != span.parts.size { continue }
     time = @crossings.get(Crossing { stars, wider: widened(span, stars) }) else continue
-    if time > since { return true }
+    if time <= since { continue }
+    proof spans_cross(self, span, stars, since)
+    return true
   }
 
   false
+}
+
+proof fn spans_cross(touches: SpanTouches, span: Span, stars: Stars, since: Time) {
+  require stars.size == span.parts.size
+  require touches.crossings.get(Crossing { stars, wider: widened(span, stars) }) is some(time)
+    and time > since
+  claim any key: Key { span.covers(key) and touches.is_touched_since(key, since) }
+
+  crossing = Crossing { stars, wider: widened(span, stars) }
+  prove every touched, time in touches.latest {
+    if time > since and crossing.is_from(touched) {
+      any key: Key { span.covers(key) and touches.is_touched_since(key, since) }
+    }
+  } by {
+    key = shared_key(span, touched)
+    prove span.covers(key) and touched.covers(key)
+  }
+}
+
+// The key in which the stars of each span take the other's values.
+spec fn shared_key(a: Span, b: Span) -> Key {
+  parts = List.filled_by(a.parts.size, at => match (a.parts[at], b.parts.get(at)) {
+    (:exactly(value), _) | (:star, some(:exactly(value))) => value
+    else => Value.number(0)
+  })
+
+  Key { table_name: a.table_name, parts }
 }
 
 fn widened(span: Span, stars: [Bool]) -> Span {

@@ -40,6 +40,19 @@ pub fn Template.has_star(self, pattern: Pattern, at: Size) -> Bool {
   @shapes.any(shape => shape.stars.get(at) == true and shape.table_name == pattern.table_name)
 }
 
+pub spec fn Template.lists_stars_of(self, pattern: Pattern) -> Bool {
+  every at, term in pattern.terms {
+    if term is :star { @has_star(pattern, at) }
+  }
+}
+
+pub proof fn stars_are_listed(template: Template) {
+  claim every step in template.steps {
+    (step.action.reads() is not some(read) or template.lists_stars_of(read))
+      and (step.action.may_write() is not some(written) or template.lists_stars_of(written))
+  }
+}
+
 pub data Step { line: Int, action: Action }
 
 pub data Template {
@@ -63,7 +76,7 @@ pub spec fn Pattern.is_bound(self, variables: [Value]) -> Bool {
 }
 
 pub fn Pattern.key(self, variables: [Value]) -> Key {
-  claim @is_bound(variables)
+  claim @is_bound(variables) and @total is none
   claim every key: Key { (key == result) == @names(key, variables) }
 
   Key { table_name: @table_name, parts: @terms.map(term => term.value(variables)) }
@@ -239,7 +252,7 @@ fn parse_pattern(edit input: Scanner, scope: Scope, total: Total?) -> Pattern {
     fail input.error_at(start, "a total's key needs a * in it")
   }
 
-  Pattern { table_name, terms, total }
+  Pattern { table_name, terms, total }  // allow(slow-guard): it looks at one key, once
 }
 
 // The analysis takes two keys with the same variables for the same record, so a variable can never

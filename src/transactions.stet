@@ -28,6 +28,17 @@ pub spec fn Effect.adds_up(self, key: Key) -> Bool {
     or (self is :touched_total(_, touched, _) and touched.covers(key))
 }
 
+// Whether it's the total that the pattern asks for, of the keys that it names and no others.
+spec fn Effect.is_total_of(self, pattern: Pattern, variables: [Value]) -> Bool {
+  match self {
+    :read_total(total, span, _) | :touched_total(total, span, _) => {
+      pattern.total == total
+        and every key: Key { span.covers(key) == pattern.names(key, variables) }
+    }
+    else => false
+  }
+}
+
 pub spec fn Effect.writes(self, key: Key) -> Bool {
   (self is :wrote(written, _) and written == key)
     or (self is :touched(touched, _) and touched == key)
@@ -137,12 +148,16 @@ pub spec fn Transaction.reads_by(self, action: Action, key: Key) -> Bool {
 
 pub spec fn Transaction.writes_by(self, action: Action, key: Key) -> Bool {
   action.may_write() is some(pattern)
+    and pattern.total is none
     and pattern.names(key, @variables)
     and not key.parts.has(:absent)
 }
 
 pub spec fn Transaction.has_done(self, action: Action) -> Bool {
-  pattern = action.surely_writes() else return true
+  action.surely_writes() is not some(pattern) or @has_written_all(pattern)
+}
+
+pub spec fn Transaction.has_written_all(self, pattern: Pattern) -> Bool {
   pattern.is_bound(@variables) and every key: Key {
     if pattern.names(key, @variables) { @has_written(key) }
   }
@@ -205,6 +220,12 @@ fn Transaction.perform(edit self, action: Action, store: Store) -> Effect? fails
     pattern.is_bound(old @variables) and every key: Key {
       if pattern.names(key, old @variables) { @has_read(key) or @puts(key) }
     }
+  }
+
+  claim if succeeds and action.reads() is some(pattern) and pattern.total is not none {
+    result is some(effect)
+      and effect.is_total_of(pattern, old @variables)
+      and (effect is :touched_total(_, _, _)) == (action is :touch(_))
   }
 
   // Only a `write` puts a value, and nothing else changes one that has been put.

@@ -1,6 +1,31 @@
 // Why the graph of conflicts covers every real run.
 part of conflicts
 
+// What `must_match` and `is_covered` work out.
+spec fn Meeting.forces_match(self, ours: Pattern, theirs: Pattern) -> Bool {
+  ours.table_name == theirs.table_name
+    and ours.terms.size == theirs.terms.size
+    and every at, term in ours.terms {
+      term is :star
+        or theirs.terms[at] is :star
+        or (@fixes(term, @read) is some(fixed) and @fixes(theirs.terms[at], @written) == fixed)
+    }
+}
+
+spec fn Meeting.has_cover(self, reader: Template, writer: Template) -> Bool {
+  any mine in reader.steps {
+    mine.action.surely_writes() is some(ours)
+      and (@forces_match(ours, @written) or any other in writer.steps {
+        other.action.surely_writes() is some(theirs) and @forces_match(ours, theirs)
+      })
+  }
+}
+
+spec fn meeting_at(reader: Template, read_at: Int, writer: Template, write_at: Int) -> Meeting? {
+  :read(read) = (try reader.steps.get(read_at)).action else return none
+  Meeting.of(read, try (try writer.steps.get(write_at)).action.may_write())
+}
+
 // The graph misses nothing: if one run reads what another changes, and they write no common record,
 // their templates have an exposed link.
 pub proof fn missed_write_is_exposed(
@@ -25,8 +50,9 @@ pub proof fn missed_write_is_exposed(
       and writer.steps[write_at].action.may_write() is some(written) {
     prove unification.allows(read.terms, key.parts) and unification.allows(written.terms, key.parts)
     meeting = Meeting.of(read, written) else return
+    prove theirs.has_written_all(written)
     prove every mine in reader.steps {
-      if mine.action.surely_writes() is some(pattern) { not meeting.must_match(pattern, written) }
+      if mine.action.surely_writes() is some(pattern) { not meeting.forces_match(pattern, written) }
     } by {
       if mine.action.surely_writes() is some(pattern) {
         writes_differ(ours, theirs, key, pattern, written, meeting)
@@ -37,7 +63,7 @@ pub proof fn missed_write_is_exposed(
       every other in writer.steps {
         if mine.action.surely_writes() is some(pattern)
             and other.action.surely_writes() is some(their_pattern) {
-          not meeting.must_match(pattern, their_pattern)
+          not meeting.forces_match(pattern, their_pattern)
         }
       }
     } by {
@@ -48,7 +74,7 @@ pub proof fn missed_write_is_exposed(
     }
 
     // So no write of ours is sure to be one of theirs.
-    prove not meeting.is_covered(reader, writer)
+    prove not meeting.has_cover(reader, writer)
     prove is_exposed(reader, read_at, writer, write_at)
   }
 }
@@ -62,23 +88,34 @@ proof fn writes_differ(
   meeting: Meeting,
 ) {
   require meeting.read.names(key, ours.variables) and meeting.written.names(key, theirs.variables)
-  require unification.allows(meeting.common, key.parts)
-  require any our_key, _ in ours.writes { our_write.names(our_key, ours.variables) }
-  require any their_key, _ in theirs.writes { their_write.names(their_key, theirs.variables) }
+  require unification.allows(meeting.common, key.parts) and not meeting.common.has(:star)
+  require ours.has_written_all(our_write) and theirs.has_written_all(their_write)
   require every common: Key {
     not (ours.has_written(common) and theirs.has_written(common))
   }
 
-  claim not meeting.must_match(our_write, their_write)
+  claim not meeting.forces_match(our_write, their_write)
 
-  prove every our_key: Key {
-    every their_key: Key {
-      if our_write.names(our_key, ours.variables)
-          and their_write.names(their_key, theirs.variables)
-          and meeting.must_match(our_write, their_write) {
-        our_key == their_key
-      }
-    }
+  if not meeting.forces_match(our_write, their_write) { return }
+
+  // Both would have written this key, in which the stars of each take the other's values.
+  parts = List.filled_by(our_write.terms.size, at => {
+    value_or(
+      our_write.terms[at],
+      ours.variables,
+      value_or(their_write.terms[at], theirs.variables, :number(0)),
+    )
+  })
+
+  shared = Key { table_name: our_write.table_name, parts }
+  prove our_write.names(shared, ours.variables) and their_write.names(shared, theirs.variables)
+}
+
+spec fn value_or(term: Term, variables: [Value], for_star: Value) -> Value {
+  match term {
+    :literal(value) => value
+    :variable(number) => variables.get(number) else :absent
+    :star => for_star
   }
 }
 
@@ -108,7 +145,8 @@ pub spec fn keeps_covers(
     and identical(before.steps[at], after.steps[at])
     and every position, step in before.steps {
       identical(step, after.steps[position])
-        or (are_anchors(terms, step.action, other)
+        or (step.action.reads() is some(pattern)
+          and are_anchors(terms, pattern, other)
           and not may_cover(terms, before.steps[at].action))
     }
 }
@@ -128,4 +166,31 @@ pub proof fn link_stays_covered(
   claim if is_exposed(new_reader, read_at, new_writer, write_at) {
     is_exposed(reader, read_at, writer, write_at)
   }
+
+  meeting = meeting_at(reader, read_at, writer, write_at) else return
+  templates.stars_are_listed(reader)
+  templates.stars_are_listed(writer)
+
+  // A step that has changed has an anchor which the link doesn't fix, so it matched nothing.
+  prove every at, mine in reader.steps {
+    every theirs: Pattern {
+      if mine.action.surely_writes() is some(ours)
+          and writer.lists_stars_of(theirs)
+          and meeting.forces_match(ours, theirs) {
+        identical(mine, new_reader.steps[at])
+      }
+    }
+  }
+
+  prove every at, other in writer.steps {
+    every ours: Pattern {
+      if other.action.surely_writes() is some(theirs)
+          and reader.lists_stars_of(ours)
+          and meeting.forces_match(ours, theirs) {
+        identical(other, new_writer.steps[at])
+      }
+    }
+  }
+
+  prove if meeting.has_cover(reader, writer) { meeting.has_cover(new_reader, new_writer) }
 }

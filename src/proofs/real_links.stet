@@ -106,7 +106,8 @@ pub proof fn exposed_link_is_real(
 
 // Each constant of `common` isn't a spare value, and each variable has one of its own.
 spec fn Meeting.can_use(self, spare: [Value]) -> Bool {
-  leaves_spare(Pattern { table_name: "", terms: @common }, spare)
+  not @common.has(:star)
+    and leaves_spare(Pattern { table_name: "", terms: @common }, spare)
     and @common.size == @read.terms.size
     and @common.size == @written.terms.size
     and every i in 0..spare.size {
@@ -167,7 +168,6 @@ proof fn match_is_forced(
   require meeting.can_use(spare) and leaves_spare(ours, spare) and leaves_spare(theirs, spare)
   require ours.names(key, meeting.variables(meeting.read, spare, 1))
   claim if theirs.names(key, meeting.variables(meeting.written, spare, 2)) {
-    meeting.must_match(ours, theirs)
-      and every term in ours.terms { term is :literal(_) or meeting.read.terms.has(term) }
+    meeting.forces_match(ours, theirs)
   }
 }

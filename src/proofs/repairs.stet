@@ -65,7 +65,8 @@ proof fn no_other_link_is_new(
 ) {
   require is_set(before, after, read, false) and exposure.is_complete(before)
   require every template in before {
-    conflicts.are_anchors(anchors, action_at(before, read), template)
+    action_at(before, read).reads() is some(pattern)
+      and conflicts.are_anchors(anchors, pattern, template)
   }
 
   require every at in 0..before[read.template].steps.size {
