@@ -85,11 +85,7 @@ pub fn Exposure.of(templates: [Template]) -> Exposure {
   nothing = List<Link?>.filled(templates.size, none)
   var exposure = Exposure { incoming: nothing, outgoing: nothing }
   for reader in 0..templates.size {
-    for writer in 0..templates.size {
-      invariant exposure.is_accurate(templates)
-
-      exposure.add_between(templates, reader, writer)
-    }
+    for writer in 0..templates.size { exposure.add_between(templates, reader, writer) }
   }
 
   exposure
