@@ -884,3 +884,21 @@ test "a star in a write is a mistake" with scenarios {
       == failure(2, "bad.templates:3:21: only a total's key can have a * in it")
   })
 }
+
+const readme: Str = embed "../README.md"
+const workshop_records: Str = embed "../examples/workshop.records"
+const workshop_templates: Str = embed "../examples/workshop.templates"
+const workshop_sessions: Str = embed "../examples/workshop.sessions"
+
+test "the README's example of totals prints what it says" with scenarios {
+  (_, some(rest)) = readme.cut_text("Among the steps are these:\n") else panic("it has an example")
+  quoted = rest.cut_text("\nBookings").0.lines().filter(line => not line.is_blank())
+  scenarios.run(main, autostart: false, files: [("records", workshop_records)], () => {
+    write_file("templates", workshop_templates)
+    write_file("sessions", workshop_sessions)
+    expect run_command("load shop records").exit_code == 0
+    printed = run_command("compare shop templates sessions").stdout
+    expect quoted.size > 10
+    for line in quoted { expect printed.lines().has(line.trim_prefix("    ")) }
+  })
+}
