@@ -38,7 +38,7 @@
   `none` in it fits nothing.
 - A total counts as a read of every key that fits, whether or not a record is there, and a touched
   total as a touch of those keys and no others. The verdict on a run names the single record.
-- The loser of a conflict is told its own earliest write or touch that clashed, which may be a total.
+- The loser of a conflict is told its earliest write or touch that clashed, which may be a total.
 - `count`, `sum`, `min` and `max` only begin a total if a table's name follows, so they can still be
   names. A total with no `*`, or a `*` in any other key, is a mistake.
 - A `sum`, `min` or `max` that meets values which aren't numbers is rolled back for the first in

@@ -118,21 +118,54 @@ inline fn Meeting.must_match(self, ours: Pattern, theirs: Pattern) -> Bool {
 // Whether the two runs have to write a common record, if they commit. `written` counts even if its
 // write has a condition, since it's the cause of the conflict.
 fn Meeting.is_covered(self, reader: Template, writer: Template) -> Bool {
-  claim if writer.lists_stars_of(@written) { result == @has_cover(reader, writer) }
+  claim if @written.total is none { result == @has_cover(reader, writer) }
 
-  proof templates.stars_are_listed(writer)
+  @is_covered_by_fixed_key(reader, writer)
+    or (not writer.shapes.is_empty() and @is_covered_by_their_total(reader, writer))
+}
+
+fn Meeting.is_covered_by_fixed_key(self, reader: Template, writer: Template) -> Bool {
+  claim if result { @has_cover(reader, writer) }
+  claim result or @written.total is not none or not @matches_a_write(reader, @written)
+  claim result or every other in writer.steps {
+    if other.action.surely_writes() is some(theirs) and theirs.total is none {
+      not @matches_a_write(reader, theirs)
+    }
+  }
+
   reader.steps.any(our_step => {
     ours = our_step.action.surely_writes() else return false
 
     // Only a star can be matched with any other variable, and a long template is slow without this.
-    for at, term in ours.terms {
-      if term is :variable(_) and not @read.terms.has(term) and not writer.has_star(ours, at) {
+    if ours.terms.any(term => term is :variable(_) and not @read.terms.has(term)) { return false }
+    @must_match(ours, @written) or writer.steps.any(their_step => {
+      their_step.action.surely_writes() is some(theirs) and @must_match(ours, theirs)
+    })
+  })
+}
+
+fn Meeting.is_covered_by_their_total(self, reader: Template, writer: Template) -> Bool {
+  claim if result { @has_cover(reader, writer) }
+  claim result or every other in writer.steps {
+    if other.action.surely_writes() is some(theirs) and theirs.total is not none {
+      not @matches_a_write(reader, theirs)
+    }
+  }
+
+  proof templates.stars_are_listed(reader)
+  writer.steps.any(their_step => {
+    theirs = their_step.action.surely_writes() else return false
+    if theirs.total is none { return false }
+
+    // The same goes for their variables.
+    for at, term in theirs.terms {
+      if term is :variable(_) and not @written.terms.has(term) and not reader.has_star(theirs, at) {
         return false
       }
     }
 
-    @must_match(ours, @written) or writer.steps.any(their_step => {
-      their_step.action.surely_writes() is some(theirs) and @must_match(ours, theirs)
+    reader.steps.any(our_step => {
+      our_step.action.surely_writes() is some(ours) and @must_match(ours, theirs)
     })
   })
 }

@@ -27,10 +27,11 @@ pub type Action =
   | require(Expression)
   | show(List<Expression>)
 
+// Which parts of a total's key are stars.
 pub data Shape { table_name: Text, stars: List<Bool> }
 
 pub fn Action.shape(self) -> Shape? {
-  pattern = @reads() else try @may_write()
+  pattern = try @reads()
   if pattern.total is none { return none }
   Shape { table_name: pattern.table_name, stars: pattern.terms.map(term => term is :star) }
 }
@@ -49,7 +50,7 @@ pub spec fn Template.lists_stars_of(self, pattern: Pattern) -> Bool {
 pub proof fn stars_are_listed(template: Template) {
   claim every step in template.steps {
     (step.action.reads() is not some(read) or template.lists_stars_of(read))
-      and (step.action.may_write() is not some(written) or template.lists_stars_of(written))
+      and (step.action.may_write() is not some(written) or written.total is none)
   }
 }
 
@@ -62,7 +63,13 @@ pub data Template {
   steps: List<Step>,
   // Where its totals have their stars.
   shapes: List<Shape>,
-} where steps.all(step => step.action.shape() is not some(shape) or shapes.has(shape))
+} where steps.all(step => step.action.keeps_to(shapes))
+
+// Whether it only has stars if it's a total with one of these shapes.
+fn Action.keeps_to(self, shapes: [Shape]) -> Bool {
+  if self is :write(pattern, _, _) { return pattern.total is none }
+  @shape() is not some(shape) or shapes.has(shape)
+}
 
 pub spec fn Pattern.names(self, key: Key, variables: [Value]) -> Bool {
   key.table_name == @table_name

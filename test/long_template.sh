@@ -25,3 +25,23 @@ try_year() {
 try_year '' '' 1
 try_year 'when first > 0' 'write latest[] = first' 1
 try_year 'when first > 0' '' 366
+
+# A total beside the days, or one for each day, doesn't make it much slower.
+try_totals() {
+  awk -v first="$1" -v each="$2" 'BEGIN {
+    print "template book(first, who)\n" first
+    for (n = 0; n < 365; n++) {
+      print "let day" n " = first + " n
+      print "read taken" n " = " sprintf(each, "day" n)
+      print "write booked[day" n ", who] = true"
+    }
+    print "end"
+  }' > year
+
+  timeout 60 "$PROGRAM" repair year > repaired
+  test "$(grep -c '^touch' repaired)" = "$3"
+  timeout 60 "$PROGRAM" check repaired > out
+}
+
+try_totals 'read all = count booked[*, who]' 'booked[%s, who]' 1
+try_totals '' 'count booked[%s, *]' 365

@@ -21,6 +21,12 @@ spec fn Meeting.has_cover(self, reader: Template, writer: Template) -> Bool {
   }
 }
 
+spec fn Meeting.matches_a_write(self, reader: Template, theirs: Pattern) -> Bool {
+  any mine in reader.steps {
+    mine.action.surely_writes() is some(ours) and @forces_match(ours, theirs)
+  }
+}
+
 spec fn meeting_at(reader: Template, read_at: Int, writer: Template, write_at: Int) -> Meeting? {
   :read(read) = (try reader.steps.get(read_at)).action else return none
   Meeting.of(read, try (try writer.steps.get(write_at)).action.may_write())
