@@ -201,7 +201,6 @@ pub fn is_exposed(reader: Template, read_at: Size, writer: Template, write_at: S
 
   :read(read) = reader.steps[read_at].action else return false
   written = writer.steps[write_at].action.may_write() else return false
-  proof templates.stars_are_listed(writer)
   Meeting.of(read, written) is some(meeting) and not meeting.is_covered(reader, writer)
 }
 
