@@ -79,6 +79,9 @@ fn grid() -> Store {
 // Commits from the first snapshot, and returns what clashed. Each step is a write of a key or a
 // touch of a span, as in "1 2; 1 *".
 fn Store.attempt(edit self, steps: Str) -> Text {
+  // A store is told the shapes of its totals when it's made, and can't be asked about others.
+  require steps.split(';').all(step => not step.contains("*") or @index.shapes.has(span_of(step)))
+
   var writes = Writes(), touched = List<TouchedSpan>()
   for step in steps.split(';') {
     if step.contains("*") {
