@@ -1,9 +1,10 @@
 # Notes
 
 ## Open questions about the spec
-- Should `run` and `compare` still print "Repairs:" or "Nothing needs repair." above the sessions
-  when the scripts have totals? The ticket's sample outputs leave those lines out, but its words say
-  that a total is treated as any read is, with its cycle named. So they're printed, as always.
+- What should `--spare` do when the cycles can't all be broken at reads of other tables? The ticket
+  doesn't say, and leaving a cycle would break rule 1. So the repairs then touch the spared reads
+  that they can't do without, list them as usual, and warn of each on standard error. The exit code
+  is as usual. The other choice would be to refuse the command.
 
 ## Rules that must always hold
 1. The committed runs of my repaired scripts always match some one-at-a-time order, even when
@@ -17,14 +18,23 @@
 6. A commit that was reported survives a crash or a power cut, and none is ever half saved. Damaged
    files are refused, and never read as other records.
 7. A total is exactly what I'd get by reading every fitting record in that session at that step.
+8. Sparing only tables that the repairs wouldn't have touched anyway changes nothing.
+9. The touches and writes that I wrote myself stay, even in a spared table.
+10. No added touch is kept that the others make needless.
 
 ## Other rules that a user would notice
 - A script can overlap with itself, so a cycle may pass through a template more than once.
 - The analysis looks at keys and not at values, and at each link by itself, so it may flag a cycle
   that no real run completes. A script that reads a record and writes it back with a `when` may get
   a touch, and then a session that writes nothing can lose a conflict.
-- Templates that only read are never changed, and no touch is kept that the others make needless.
-  The touches needn't be the fewest possible.
+- A template with no `write` only gets a touch under `--spare`, and only if touching the other
+  templates' unspared reads won't do. The touches needn't be the fewest possible.
+- A read that's in no dangerous cycle is never touched (rule 4), even if that would spare a table or
+  a template that only reads.
+- `run` and `compare` print "Repairs:" or "Nothing needs repair." above the repaired sessions, for
+  scripts with totals too.
+- A table that's only written or touched can be spared. If several names after `--spare` are the
+  table of no step, the message has them all, sorted.
 - An order fits if each read sees the same write, and each record's writes keep their sequence. So
   without the repairs, "No one-at-a-time order fits" is said even if equal values hide the anomaly,
   or if swapping two writes that nobody saw would do.
