@@ -13,7 +13,8 @@ pub data Touch { read: Place, cycle: Size }
 // `cycles` are those of the templates as they were written, and `templates` are the repaired ones.
 pub data Repair { cycles: List<Cycle>, touches: List<Touch>, templates: List<Template> }
 
-pub fn repair(written: [Template]) -> Repair {
+// A read of a `spared` table is only touched if the cycles can't all be broken at other tables.
+pub fn repair(written: [Template], spared: [Text] = []) -> Repair {
   claim is_safe(result.templates)
   claim if is_safe(written) { result.touches.is_empty() and result.templates == written }
 
@@ -31,7 +32,7 @@ pub fn repair(written: [Template]) -> Repair {
   prove every touch in candidates { is_read(written, touch.read) }
   var repaired = touch_all(written, candidates), exposure = Exposure.of(repaired)
   proof touching_all_is_safe(written, repaired, candidates)
-  for touch in in_order_of_trial(candidates, written, found) {
+  for touch in in_order_of_trial(candidates, written, found, spared) {
     invariant is_safe(repaired) and exposure.is_complete(repaired)
     invariant only_touches(written, repaired, candidates)
 
@@ -71,17 +72,28 @@ fn touch_all(written: [Template], touches: [Touch]) -> List<Template> {
   touched
 }
 
-// The first to be tried are the likeliest to go. A template that only reads can never lose a
+// The first to be tried are the likeliest to go. Spared reads are tried while all the others are
+// still touched, so they all go if the others will do. A template that only reads can never lose a
 // conflict, which is worth keeping, and a read that's in many cycles breaks them all at once.
-fn in_order_of_trial(touches: [Touch], written: [Template], found: [Cycle]) -> List<Touch> {
+fn in_order_of_trial(
+  touches: [Touch],
+  written: [Template],
+  found: [Cycle],
+  spared: [Text],
+) -> List<Touch> {
   claim every touch in result { touches.has(touch) }
 
   touches.sorted_by(
     touch => (
+      not is_spared(written, touch.read, spared),
       written[touch.read.template].steps.any(step => step.action is :write(_, _, _)),
       found.count(cycle => cycle.has_read(touch.read)),
     )
   )
+}
+
+fn is_spared(templates: [Template], read: Place, spared: [Text]) -> Bool {
+  action_at(templates, read).reads() is some(pattern) and spared.has(pattern.table_name)
 }
 
 // Makes a touch a plain read again, unless that would open a dangerous cycle. Taking one back never

@@ -188,11 +188,13 @@ fn is_serializable(
 fn try_schedules(sketches: [Sketch], edit rng: random.Rng, tries: Int) -> Int {
   written = templates.parse(helpers.sketched_source(sketches))
   repaired = repairs.repair(written).templates
+  sparing = repairs.repair(written, ["x"]).templates
   var anomalies = 0
   for _ in 0..tries {
     schedule = random_schedule(edit rng, written.size)
     retries = rng.below(2) == 0
     expect is_serializable(written, repaired, schedule, retries)
+    if sparing != repaired { expect is_serializable(written, sparing, schedule, retries) }
     if not is_serializable(written, written, schedule, retries) { anomalies += 1 }
   }
 
