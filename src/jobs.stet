@@ -10,7 +10,7 @@ import ./sessions { Outcome }
 import ./templates { Template }
 import ./transcript
 
-pub data Job { written: List<Template>, schedule: Schedule }
+pub data Job { written: List<Template>, schedule: Schedule, spared: List<Text> }
 
 // What a job would save, and what to say about it.
 pub data Trial { changes: List<Change>, is_serializable: Bool, text: Text }
@@ -22,13 +22,14 @@ pub fn Job.without_repairs(self, base: Frozen<Records>, retries: Bool) -> Trial 
 }
 
 pub fn Job.with_repairs(self, base: Frozen<Records>, retries: Bool) -> Trial {
-  spec outcome = sessions.play(base, repairs.repair(@written).templates, @schedule, retries)
+  spec outcome =
+    sessions.play(base, repairs.repair(@written, @spared).templates, @schedule, retries)
   claim result.changes == outcome.changes
 
   // This holds because it's checked on every run.
   claim serial.judge(base, @written, @schedule, outcome) is :order(_)
 
-  repair = repairs.repair(@written)
+  repair = repairs.repair(@written, @spared)
   var trial = @judge(base, play_safely(base, repair.templates, @schedule, retries))
 
   // Only a bug could cause this, and it mustn't reach the records.

@@ -9,7 +9,7 @@ import ./records
 import ./repairs
 import ./schedules
 import ./storage
-import ./templates
+import ./templates { Template }
 
 // Nothing else can change the records.
 claim never uses storage.Storage.save except [load, run]
@@ -18,32 +18,40 @@ claim never uses storage.Storage.save except [load, run]
 data Options { command: Command }
 
 type Command =
-  | check(templates: cli.File)  // show the conflicts, the dangerous cycles and the repairs
-  | repair(templates: cli.File)  // print the templates with their repairs
-  | load(store: cli.File, records: cli.File)  // put records in a store, making it if need be
-  | dump(store: cli.File)  // print a store's records
+  // show the conflicts, the dangerous cycles and the repairs
+  | check(templates: cli.File, RepairOptions)
+  | repair(templates: cli.File, RepairOptions)  // print the templates with their repairs
+  | load(store: cli.File, records: cli.File)    // put records in a store, making it if need be
+  | dump(store: cli.File)                       // print a store's records
   // run and save sessions
   | run(store: cli.File, templates: cli.File, sessions: cli.File, RunOptions)
   // try sessions with and without the repairs
   | compare(store: cli.File, templates: cli.File, sessions: cli.File, CompareOptions)
 
+data RepairOptions {
+  spare: List<Text>,  // keep the repairs off this table's reads
+}
+
 data RunOptions {
-  retry: Bool,       // run a call again if it loses a conflict
-  unrepaired: Bool,  // run the templates as they're written, even if that's unsafe
+  retry: Bool,        // run a call again if it loses a conflict
+  unrepaired: Bool,   // run the templates as they're written, even if that's unsafe
+  spare: List<Text>,  // keep the repairs off this table's reads
 }
 
 data CompareOptions {
-  retry: Bool,  // run a call again if it loses a conflict
+  retry: Bool,        // run a call again if it loses a conflict
+  spare: List<Text>,  // keep the repairs off this table's reads
 }
 
 Options is cli.Cli { command as "COMMAND" }
-RunOptions is cli.Cli
-CompareOptions is cli.Cli
+RepairOptions is cli.Cli { spare as "--spare TABLE" }
+RunOptions is cli.Cli { spare as "--spare TABLE" }
+CompareOptions is cli.Cli { spare as "--spare TABLE" }
 
 // What to print. Nothing is reported until the command has finished, and has saved its work.
 data Report { text: Text, exit_code: u8 = 0 }
 
-// A mistake in one of the user's files, with the file's name and the position.
+// A mistake in an option, or in one of the user's files, with the file's name and the position.
 type Mistake { message: Text }
 
 fn parse_file<T: Owned>(file: cli.File, parse: fn(Str) -> T fails scan.ParseError) -> T {
@@ -53,9 +61,18 @@ fn parse_file<T: Owned>(file: cli.File, parse: fn(Str) -> T fails scan.ParseErro
   }
 }
 
-fn check(file: cli.File) -> Report {
+fn refuse_unknown_tables(written: [Template], spared: [Text]) {
+  unknown = Set.of(spared.filter(name => not written.any(template => template.uses_table(name))))
+  if unknown.is_empty() { return }
+  fail Mistake {
+    message: "--spare: no step uses a table named {unknown.keys().sorted().join(" or ")}",
+  }
+}
+
+fn check(file: cli.File, spared: [Text]) -> Report {
   written = parse_file(file, templates.parse)
-  plan = repairs.repair(written)
+  refuse_unknown_tables(written, spared)
+  plan = repairs.repair(written, spared)
   sections = [
     findings.conflict_graph(written),
     findings.dangerous_cycles(written, plan.cycles),
@@ -65,10 +82,10 @@ fn check(file: cli.File) -> Report {
   Report { text: sections.join("\n"), exit_code: if plan.cycles.is_empty() { 0 } else { 1 } }
 }
 
-fn repair(file: cli.File) -> Text {
-  parse_file(file, source => {
-    findings.repaired_source(source, repairs.repair(templates.parse(source)))
-  })
+fn repair(file: cli.File, spared: [Text]) -> Text {
+  (source, written) = parse_file(file, text => ("{text}", templates.parse(text)))
+  refuse_unknown_tables(written, spared)
+  findings.repaired_source(source, repairs.repair(written, spared))
 }
 
 fn load(store: cli.File, file: cli.File) -> Text {
@@ -117,23 +134,25 @@ fn compare(store: cli.File, job: Job, options: CompareOptions) -> Text {
   "== Without the repairs ==\n{without.text}\n== With the repairs ==\n{repaired.text}"
 }
 
-fn read_job(templates_file: cli.File, sessions_file: cli.File) -> Job {
+fn read_job(templates_file: cli.File, sessions_file: cli.File, spared: [Text]) -> Job {
   written = parse_file(templates_file, templates.parse)
+  refuse_unknown_tables(written, spared)
   schedule = parse_file(sessions_file, text => schedules.parse(text, written))
-  Job { written, schedule }
+  Job { written, schedule, spared }
 }
 
 fn carry_out(command: Command) -> Report {
   claim before storage.Storage.save(_, _) { command is :load(_, _) | :run(_, _, _, _) }
 
   match command {
-    :check(file) => check(file)
-    :repair(file) => Report { text: repair(file) }
+    :check(file, options) => check(file, options.spare)
+    :repair(file, options) => Report { text: repair(file, options.spare) }
     :load(store, file) => Report { text: load(store, file) }
     :dump(store) => Report { text: dump(store) }
-    :run(store, set, schedule, options) => run(store, read_job(set, schedule), options)
+    :run(store, set, schedule, options) =>
+      run(store, read_job(set, schedule, options.spare), options)
     :compare(store, set, schedule, options) => {
-      Report { text: compare(store, read_job(set, schedule), options) }
+      Report { text: compare(store, read_job(set, schedule, options.spare), options) }
     }
   }
 }

@@ -902,3 +902,352 @@ test "the README's example of totals prints what it says" with scenarios {
     for line in quoted { expect printed.lines().has(line.trim_prefix("    ")) }
   })
 }
+
+const shop_records: Str = embed "../examples/shop.records"
+const shop_templates: Str = embed "../examples/shop.templates"
+const shop_sessions: Str = embed "../examples/shop.sessions"
+
+// Runs a test's commands on a machine whose store, db, has the shop's records and a ledger.
+fn with_shop(scene: fn()) {
+  start = shop_records + "limit[\"ann\"] = 100\nlimit[\"bob\"] = 100\nledger[\"ann\", 1] = 40\n"
+  scenarios.run(main, autostart: false, () => {
+    write_file("start.records", start)
+    write_file("shop.templates", shop_templates)
+    write_file("day.sessions", shop_sessions)
+    expect run_command("load db start.records") == CommandResult { stdout: "Loaded 8 records.\n" }
+    scene()
+  })
+}
+
+test "check --spare moves the repairs, and keeps the graph and the cycles" with scenarios {
+  with_shop(() => {
+    stdout = """
+      Possible conflicts:
+        set_price  -> set_price  write-write          price
+        set_price  -> set_vat    read-write, exposed  config
+        set_price  -> sell       write-read           price
+        set_price  -> report     write-read           price
+        set_vat    -> set_price  write-read           config
+        set_vat    -> set_vat    write-write          config
+        set_vat    -> sell       write-read           config
+        sell       -> set_price  read-write, exposed  price
+        sell       -> set_vat    read-write, exposed  config
+        sell       -> sell       read-write, covered  stock
+        sell       -> sell       write-read           stock
+        sell       -> sell       write-write          stock, sale
+        sell       -> restock    read-write, covered  stock
+        sell       -> restock    write-read           stock
+        sell       -> restock    write-write          stock
+        sell       -> report     write-read           stock
+        restock    -> sell       read-write, exposed  stock
+        restock    -> sell       write-read           stock
+        restock    -> sell       write-write          stock
+        restock    -> restock    read-write, exposed  stock
+        restock    -> restock    write-read           stock
+        restock    -> restock    write-write          stock
+        restock    -> report     write-read           stock
+        report     -> set_price  read-write, exposed  price
+        report     -> sell       read-write, exposed  stock
+        report     -> restock    read-write, exposed  stock
+
+      Dangerous cycles:
+        C1: sell -> set_price -> set_vat -> sell
+          sell reads price[item] (line 9), which set_price overwrites (line 3)
+          set_price reads config["vat"] (line 2), which set_vat overwrites (line 6)
+          set_vat writes config["vat"] (line 6), which sell reads (line 11)
+        C2: restock -> sell -> set_vat -> sell -> restock
+          restock reads stock[item] (line 17), which sell overwrites (line 13)
+          sell reads config["vat"] (line 11), which set_vat overwrites (line 6)
+          set_vat writes config["vat"] (line 6), which sell reads (line 11)
+          sell writes stock[item] (line 13), which restock reads (line 17)
+        C3: report -> set_price -> set_vat -> set_price -> report
+          report reads price[item] (line 21), which set_price overwrites (line 3)
+          set_price reads config["vat"] (line 2), which set_vat overwrites (line 6)
+          set_vat writes config["vat"] (line 6), which set_price reads (line 2)
+          set_price writes price[item] (line 3), which report reads (line 21)
+        C4: report -> sell -> set_price -> report
+          report reads stock[item] (line 22), which sell overwrites (line 13)
+          sell reads price[item] (line 9), which set_price overwrites (line 3)
+          set_price writes price[item] (line 3), which report reads (line 21)
+
+      Repairs:
+        sell touches price[item] (line 9), to break C1: sell -> set_price -> set_vat -> sell
+        restock touches stock[item] (line 17), to break C2: restock -> sell -> set_vat -> sell -> restock
+        report touches price[item] (line 21), to break C3: report -> set_price -> set_vat -> set_price -> report
+
+      """
+    expect run_command("check shop.templates --spare config")
+      == CommandResult { exit_code: 1, stdout }
+    expect run_command("check shop.templates").stdout.starts_with(stdout.cut_text("Repairs:").0)
+  })
+}
+
+test "run --spare lets two sales overlap, and saves them" with scenarios {
+  with_shop(() => {
+    stdout = """
+      Repairs:
+        sell touches price[item] (line 9), to break C1: sell -> set_price -> set_vat -> sell
+        restock touches stock[item] (line 17), to break C2: restock -> sell -> set_vat -> sell -> restock
+        report touches price[item] (line 21), to break C3: report -> set_price -> set_vat -> set_price -> report
+      Sessions:
+        a  begin sell("nut", 2, 1)
+        b  begin sell("bolt", 1, 2)
+        c  begin set_price("nut", 10)
+        a  touch price["nut"] = 3
+        a  read stock["nut"] = 10
+        a  read config["vat"] = 20
+        a  requirement met
+        a  write stock["nut"] = 8
+        a  write sale[1] = 6
+        a  committed
+        b  touch price["bolt"] = 5
+        b  read stock["bolt"] = 10
+        b  read config["vat"] = 20
+        b  requirement met
+        b  write stock["bolt"] = 9
+        b  write sale[2] = 5
+        b  committed
+        c  read config["vat"] = 20
+        c  write price["nut"] = 12
+        c  rolled back: another session wrote price["nut"] first
+        c  begin set_price("nut", 10)
+        c  read config["vat"] = 20
+        c  write price["nut"] = 12
+        c  committed
+      Changed records:
+        price["nut"] = 12
+        sale[1] = 6
+        sale[2] = 5
+        stock["bolt"] = 9
+        stock["nut"] = 8
+      Same as one at a time: a, b, c
+
+      """
+    expect run_command("run db shop.templates day.sessions --spare config --retry")
+      == CommandResult { stdout }
+
+    saved = """
+      config["vat"] = 20
+      ledger["ann", 1] = 40
+      limit["ann"] = 100
+      limit["bob"] = 100
+      price["bolt"] = 5
+      price["nut"] = 12
+      sale[1] = 6
+      sale[2] = 5
+      stock["bolt"] = 9
+      stock["nut"] = 8
+
+      """
+    expect run_command("dump db") == CommandResult { stdout: saved }
+  })
+}
+
+const limits = """
+  template spend(who, n, amount)
+    read limit = limit[who]
+    require amount <= limit
+    write ledger[who, n] = amount
+  end
+  template review(who)
+    read all = sum ledger[*, *]
+    write limit[who] = 1000 - all
+  end
+
+  """
+
+test "compare --spare leaves a total as it is" with scenarios {
+  with_shop(() => {
+    schedule = """
+      r begin review("ann")
+      a begin spend("ann", 2, 70)
+      b begin spend("bob", 1, 5)
+      r commit
+      a commit
+      b commit
+
+      """
+    write_file("ledger.templates", limits)
+    write_file("ledger.sessions", schedule)
+    stdout = """
+      == Without the repairs ==
+      Sessions:
+        r  begin review("ann")
+        a  begin spend("ann", 2, 70)
+        b  begin spend("bob", 1, 5)
+        r  read sum ledger[*, *] = 40
+        r  write limit["ann"] = 960
+        r  committed
+        a  read limit["ann"] = 100
+        a  requirement met
+        a  write ledger["ann", 2] = 70
+        a  committed
+        b  read limit["bob"] = 100
+        b  requirement met
+        b  write ledger["bob", 1] = 5
+        b  committed
+      Changed records:
+        ledger["ann", 2] = 70
+        ledger["bob", 1] = 5
+        limit["ann"] = 960
+      No one-at-a-time order fits these reads and writes:
+        r read ledger["ann", 2] before a overwrote it
+        a read limit["ann"] before r overwrote it
+
+      == With the repairs ==
+      Repairs:
+        spend touches limit[who] (line 2), to break C1: spend -> review -> spend
+      Sessions:
+        r  begin review("ann")
+        a  begin spend("ann", 2, 70)
+        b  begin spend("bob", 1, 5)
+        r  read sum ledger[*, *] = 40
+        r  write limit["ann"] = 960
+        r  committed
+        a  touch limit["ann"] = 100
+        a  requirement met
+        a  write ledger["ann", 2] = 70
+        a  rolled back: another session wrote limit["ann"] first
+        b  touch limit["bob"] = 100
+        b  requirement met
+        b  write ledger["bob", 1] = 5
+        b  committed
+      Changed records:
+        ledger["bob", 1] = 5
+        limit["ann"] = 960
+      Same as one at a time: r, b
+
+      """
+    expect run_command("compare db ledger.templates ledger.sessions --spare ledger")
+      == CommandResult { stdout }
+  })
+}
+
+test "several tables can be spared, in any order, and their own touches stay" with scenarios {
+  with_shop(() => {
+    scripts = """
+      template pay(who, amount)
+        read c = checking[who]
+        read s = savings[who]
+        require c + s >= amount
+        write checking[who] = c - amount
+      end
+      template draw(who, amount)
+        read c = checking[who]
+        read s = savings[who]
+        require c + s >= amount
+        write savings[who] = s - amount
+      end
+      template statement(who)
+        read c = checking[who]
+        read s = savings[who]
+        show c + s
+      end
+      template hold(who)
+        touch c = checking[who]
+      end
+
+      """
+    write_file("bank.templates", scripts + limits)
+    stdout = """
+      template pay(who, amount)
+        read c = checking[who]
+        # Was a read. This breaks the cycle C1: pay -> draw -> pay
+        touch s = savings[who]
+        require c + s >= amount
+        write checking[who] = c - amount
+      end
+      template draw(who, amount)
+        read c = checking[who]
+        read s = savings[who]
+        require c + s >= amount
+        write savings[who] = s - amount
+      end
+      template statement(who)
+        read c = checking[who]
+        read s = savings[who]
+        show c + s
+      end
+      template hold(who)
+        touch c = checking[who]
+      end
+      template spend(who, n, amount)
+        # Was a read. This breaks the cycle C4: spend -> review -> spend
+        touch limit = limit[who]
+        require amount <= limit
+        write ledger[who, n] = amount
+      end
+      template review(who)
+        read all = sum ledger[*, *]
+        write limit[who] = 1000 - all
+      end
+
+      """
+    options =
+      each("--spare ledger --spare checking --spare ledger", "--spare checking --spare ledger")
+    expect run_command("repair bank.templates {options}") == CommandResult { stdout }
+  })
+}
+
+test "sparing tables that wouldn't have been touched changes nothing" with scenarios {
+  with_shop(() => {
+    stdout = """
+      template set_price(item, p)
+        # Was a read. This breaks the cycle C1: sell -> set_price -> set_vat -> sell
+        touch vat = config["vat"]
+        write price[item] = p + p * vat / 100
+      end
+      template set_vat(v)
+        write config["vat"] = v
+      end
+      template sell(item, n, id)
+        read p = price[item]
+        read s = stock[item]
+        # Was a read. This breaks the cycle C2: restock -> sell -> set_vat -> sell -> restock
+        touch vat = config["vat"]
+        require s >= n
+        write stock[item] = s - n
+        write sale[id] = p * n
+      end
+      template restock(item, n)
+        # Was a read. This breaks the cycle C2: restock -> sell -> set_vat -> sell -> restock
+        touch s = stock[item]
+        write stock[item] = s + n when n > 0
+      end
+      template report(item)
+        read p = price[item]
+        read s = stock[item]
+        show p * s
+      end
+
+      """
+    expect run_command("repair shop.templates --spare price --spare sale")
+      == CommandResult { stdout }
+    expect run_command("repair shop.templates") == CommandResult { stdout }
+  })
+}
+
+test "sparing a table that no step uses is a mistake, and nothing is saved" with scenarios {
+  with_shop(() => {
+    before = run_command("dump db")
+    command = each(
+      "check shop.templates",
+      "repair shop.templates",
+      "run db shop.templates day.sessions",
+      "run db shop.templates day.sessions --unrepaired",
+      "compare db shop.templates day.sessions",
+    )
+    expect run_command("{command} --spare confg")
+      == failure(2, "--spare: no step uses a table named confg")
+    expect run_command("{command} --spare vat --spare config --spare sell --spare vat")
+      == failure(2, "--spare: no step uses a table named sell or vat")
+    expect run_command("dump db") == before
+  })
+}
+
+test "with --unrepaired, sparing a table does nothing" with scenarios {
+  with_store(() => {
+    expect run_command("run db bank race --unrepaired --spare checking")
+      == CommandResult { exit_code: 1, stdout: "Sessions:\n{unrepaired_race}" }
+  })
+}

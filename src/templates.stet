@@ -118,6 +118,13 @@ pub fn Action.surely_writes(self) -> read Pattern? {
   }
 }
 
+pub fn Template.uses_table(self, table_name: Str) -> Bool {
+  @steps.any(step => {
+    pattern = step.action.reads() else step.action.may_write() else return false
+    pattern.table_name == table_name
+  })
+}
+
 // The pattern as it's written in this template.
 pub fn Template.describe(self, pattern: Pattern) -> Text {
   terms = pattern.terms.map(term => match term {
