@@ -49,6 +49,16 @@ pub fn added_writes(repair: Repair) -> Text {
   text
 }
 
+// A warning for each touch that had to be added in a spared table.
+pub fn spared_touches(repair: Repair, spared: [Text]) -> List<Text> {
+  repair.touches.filter_map(touch => {
+    if not repairs.is_spared(repair.templates, touch.read, spared) { return none }
+    name = repair.templates[touch.read.template].name
+    record = record_at(repair.templates, touch.read)
+    "{name} touches {record} despite --spare, since the cycles can't all be broken at other tables"
+  })
+}
+
 // The text that the templates were read from, with each chosen `read` turned into a `touch` below a
 // comment that names its cycle. Every other byte is kept.
 pub fn repaired_source(source: Str, repair: Repair) -> Text {

@@ -13,7 +13,12 @@ import ./transcript
 pub data Job { written: List<Template>, schedule: Schedule, spared: List<Text> }
 
 // What a job would save, and what to say about it.
-pub data Trial { changes: List<Change>, is_serializable: Bool, text: Text }
+pub data Trial {
+  changes: List<Change>,
+  is_serializable: Bool,
+  text: Text,
+  warnings: List<Text> = [],
+}
 
 pub fn Job.without_repairs(self, base: Frozen<Records>, retries: Bool) -> Trial {
   claim result.changes == sessions.play(base, @written, @schedule, retries).changes
@@ -38,6 +43,7 @@ pub fn Job.with_repairs(self, base: Frozen<Records>, retries: Bool) -> Trial {
   }
 
   trial.text.insert(0, findings.added_writes(repair))
+  trial.warnings = findings.spared_touches(repair, @spared)
   trial
 }
 

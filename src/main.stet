@@ -49,7 +49,7 @@ RunOptions is cli.Cli { spare as "--spare TABLE" }
 CompareOptions is cli.Cli { spare as "--spare TABLE" }
 
 // What to print. Nothing is reported until the command has finished, and has saved its work.
-data Report { text: Text, exit_code: u8 = 0 }
+data Report { text: Text, warnings: List<Text> = [], exit_code: u8 = 0 }
 
 // A mistake in an option, or in one of the user's files, with the file's name and the position.
 type Mistake { message: Text }
@@ -79,13 +79,20 @@ fn check(file: cli.File, spared: [Text]) -> Report {
     findings.added_writes(plan),
   ]
 
-  Report { text: sections.join("\n"), exit_code: if plan.cycles.is_empty() { 0 } else { 1 } }
+  warnings = findings.spared_touches(plan, spared)
+  Report {
+    text: sections.join("\n"),
+    warnings,
+    exit_code: if plan.cycles.is_empty() { 0 } else { 1 },
+  }
 }
 
-fn repair(file: cli.File, spared: [Text]) -> Text {
+fn repair(file: cli.File, spared: [Text]) -> Report {
   (source, written) = parse_file(file, text => ("{text}", templates.parse(text)))
   refuse_unknown_tables(written, spared)
-  findings.repaired_source(source, repairs.repair(written, spared))
+  plan = repairs.repair(written, spared)
+  warnings = findings.spared_touches(plan, spared)
+  Report { text: findings.repaired_source(source, plan), warnings }
 }
 
 fn load(store: cli.File, file: cli.File) -> Text {
@@ -124,14 +131,19 @@ fn run(store: cli.File, job: Job, options: RunOptions) -> Report {
   }
 
   opened.save(trial.changes)
-  Report { text: trial.text, exit_code: if trial.is_serializable { 0 } else { 1 } }
+  Report {
+    text: trial.text,
+    warnings: trial.warnings,
+    exit_code: if trial.is_serializable { 0 } else { 1 },
+  }
 }
 
-fn compare(store: cli.File, job: Job, options: CompareOptions) -> Text {
+fn compare(store: cli.File, job: Job, options: CompareOptions) -> Report {
   base = storage.read(store.path())
   without = job.without_repairs(base, options.retry)
   repaired = job.with_repairs(base, options.retry)
-  "== Without the repairs ==\n{without.text}\n== With the repairs ==\n{repaired.text}"
+  text = "== Without the repairs ==\n{without.text}\n== With the repairs ==\n{repaired.text}"
+  Report { text, warnings: repaired.warnings }
 }
 
 fn read_job(templates_file: cli.File, sessions_file: cli.File, spared: [Text]) -> Job {
@@ -146,13 +158,13 @@ fn carry_out(command: Command) -> Report {
 
   match command {
     :check(file, options) => check(file, options.spare)
-    :repair(file, options) => Report { text: repair(file, options.spare) }
+    :repair(file, options) => repair(file, options.spare)
     :load(store, file) => Report { text: load(store, file) }
     :dump(store) => Report { text: dump(store) }
     :run(store, set, schedule, options) =>
       run(store, read_job(set, schedule, options.spare), options)
     :compare(store, set, schedule, options) => {
-      Report { text: compare(store, read_job(set, schedule, options.spare), options) }
+      compare(store, read_job(set, schedule, options.spare), options)
     }
   }
 }
@@ -170,6 +182,8 @@ fn main() -> u8 {
       io.Error(error) => report_error(3, error.unquoted())
     }
   }
+
+  for warning in report.warnings { Log.line("unskew: {system.unquoted_line(warning)}") }
 
   io.with_stdout(print => print(report.text)) catch e {
     return report_error(4, "the command was carried out, but its output was lost: {e.unquoted()}")

@@ -1251,3 +1251,27 @@ test "with --unrepaired, sparing a table does nothing" with scenarios {
       == CommandResult { exit_code: 1, stdout: "Sessions:\n{unrepaired_race}" }
   })
 }
+
+test "a table that can't be spared is touched all the same, with a warning" with scenarios {
+  with_ledgers(() => {
+    write_file(
+      "both",
+      `p begin book("saw", 1, "bob")` + "\n" + `q run book("saw", 1, "cy")` + "\np commit\n",
+    )
+    stderr = "unskew: book touches booked[machine, day, *] (line 2) despite --spare, "
+      + "since the cycles can't all be broken at other tables\n"
+    for command in [
+      "check book.templates",
+      "repair book.templates",
+      "compare db book.templates both",
+    ] {
+      expect run_command("{command} --spare booked")
+        == CommandResult { ..run_command(command), stderr }
+    }
+
+    ran = run_command("run db book.templates both --spare booked")
+    expect ran.exit_code == 0 and ran.stderr == stderr
+    expect ran.stdout.ends_with("Same as one at a time: q\n")
+    expect run_command("run db book.templates both --spare booked --unrepaired").stderr == ""
+  })
+}

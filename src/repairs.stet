@@ -92,7 +92,7 @@ fn in_order_of_trial(
   )
 }
 
-fn is_spared(templates: [Template], read: Place, spared: [Text]) -> Bool {
+pub fn is_spared(templates: [Template], read: Place, spared: [Text]) -> Bool {
   action_at(templates, read).reads() is some(pattern) and spared.has(pattern.table_name)
 }
 
