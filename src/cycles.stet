@@ -96,6 +96,7 @@ pub fn Exposure.add_links_at(edit self, templates: [Template], place: Place) {
   proved require place.is_in(templates)
   require @incoming.size == templates.size and @outgoing.size == templates.size
   claim @has_grown_from(old self) and @has_links_at(templates, place)
+  claim if (old self).is_accurate(templates) { @is_accurate(templates) }
 
   for other in 0..templates.size {
     if not @has_both_ends(place.template, other)
@@ -122,6 +123,12 @@ pub spec fn Exposure.has_links_at(self, templates: [Template], place: Place) -> 
 }
 
 pub fn Exposure.has_two_in_a_row(self) -> Bool {
+  claim if result {
+    any at, link in @incoming {
+      link is not none and at < @outgoing.size and @outgoing[at] is not none
+    }
+  }
+
   claim if not result {
     every at, link in @incoming {
       link is none or (at < @outgoing.size and @outgoing[at] is none)
@@ -295,5 +302,10 @@ fn reversed(link: Link) -> Link { Link { kind: :feeds, from: link.to, to: link.f
 
 pub proof fn danger_is_unsafe(templates: [Template], cycle: Cycle) {
   require cycle.is_dangerous(templates)
+  claim not is_safe(templates)
+}
+
+pub proof fn two_in_a_row_is_unsafe(templates: [Template], exposure: Exposure) {
+  require exposure.is_accurate(templates) and exposure.has_two_in_a_row()
   claim not is_safe(templates)
 }

@@ -26,19 +26,24 @@ pub fn repair(written: [Template], spared: [Text] = []) -> Repair {
   claim only_touches(written, result.templates, result.touches)
   claim every touch in result.touches { action_at(result.templates, touch.read) is :touch(_) }
 
+  // No added touch is kept that the others make needless.
+  claim every touch in result.touches { is_needed(result.templates, touch.read) }
+
+  // A spared table is only touched if every safe choice among the cycles' reads touches one. A
+  // template that only reads is only touched if every such choice touches one, or a spared table.
+  claim every touch in result.touches {
+    has_no_cheaper_choice(written, result.cycles, touch.read, spared)
+  }
+
   found = cycles.find(written)
   proof if found.size > 0 { cycles.danger_is_unsafe(written, found[0]) }
   candidates = touches_for(found)
   prove every touch in candidates { is_read(written, touch.read) }
-  var repaired = touch_all(written, candidates), exposure = Exposure.of(repaired)
+  var repaired = touch_all(written, candidates)
   proof touching_all_is_safe(written, repaired, candidates)
-  for touch in in_order_of_trial(candidates, written, found, spared) {
-    invariant is_safe(repaired) and exposure.is_complete(repaired)
-    invariant only_touches(written, repaired, candidates)
-
-    take_back(edit repaired, edit exposure, touch.read)
-  }
-
+  order = in_order_of_trial(candidates, written, found, spared)
+  take_back_each(edit repaired, written, order)
+  proof earlier_touches_are_no_cheaper(written, found, order, spared)
   touches = candidates.filter(touch => action_at(repaired, touch.read) is :touch(_))
   Repair { cycles: found, touches, templates: repaired }
 }
@@ -81,7 +86,10 @@ fn in_order_of_trial(
   found: [Cycle],
   spared: [Text],
 ) -> List<Touch> {
+  proved require every touch in touches { is_read(written, touch.read) }
   claim every touch in result { touches.has(touch) }
+  claim every touch in touches { result.has(touch) }
+  claim is_costliest_first(written, result, spared)
 
   touches.sorted_by(
     touch => (
@@ -96,20 +104,57 @@ pub fn is_spared(templates: [Template], read: Place, spared: [Text]) -> Bool {
   action_at(templates, read).reads() is some(pattern) and spared.has(pattern.table_name)
 }
 
+fn take_back_each(edit repaired: List<Template>, written: [Template], order: [Touch]) {
+  proved require is_safe(repaired) and only_touches(written, repaired, order)
+  proved require every touch in order {
+    is_read(written, touch.read) and is_touch(repaired, touch.read)
+  }
+
+  claim is_safe(repaired) and only_touches(written, repaired, order)
+  claim every at, touch in order {
+    if is_touch(repaired, touch.read) {
+      is_needed(repaired, touch.read) and needs_one_up_to(written, order, at)
+    }
+  }
+
+  var exposure = Exposure.of(repaired)
+  for at, touch in order {
+    invariant is_safe(repaired)
+      and exposure.is_complete(repaired)
+      and exposure.is_accurate(repaired)
+    invariant only_touches(written, repaired, order)
+    invariant has_untried(repaired, order, at)
+    invariant every tried in 0..at {
+      if is_touch(repaired, order[tried].read) {
+        is_needed(repaired, order[tried].read) and needs_one_up_to(written, order, tried)
+      }
+    }
+
+    spec before = repaired
+    proof if is_needed(before, touch.read) { later_touches_wont_do(written, before, order, at) }
+    take_back(edit repaired, edit exposure, touch.read)
+    proof needed_stays_needed(before, repaired)
+  }
+}
+
 // Makes a touch a plain read again, unless that would open a dangerous cycle. Taking one back never
 // hides a link, so `exposure` only has to grow, and only at the steps that the touch may have
 // covered.
 fn take_back(edit repaired: List<Template>, edit exposure: Exposure, read: Place) {
   proved require read.is_in(repaired) and is_safe(repaired) and exposure.is_complete(repaired)
-  claim is_safe(repaired) and exposure.is_complete(repaired)
+  proved require exposure.is_accurate(repaired)
+  claim is_safe(repaired) and exposure.is_complete(repaired) and exposure.is_accurate(repaired)
+  claim if is_touch(repaired, read) { is_needed(old repaired, read) }
   claim identical(repaired, old repaired) or is_set(old repaired, repaired, read, false)
 
   before = copy repaired[read.template]
   touched = before.steps[read.step].action.reads() else panic("a touch is a read")
   anchors = conflicts.anchors(repaired, touched)
   set_touched(edit repaired, read, false)
+  proof links_stay_exposed(old repaired, repaired, exposure)
   var wider = copy exposure
   for at, step in before.steps {
+    invariant wider.is_accurate(repaired)
     invariant every earlier in 0..at {
       not conflicts.may_cover(anchors, before.steps[earlier].action)
         or wider.has_links_at(repaired, Place { ..read, step: earlier })
@@ -121,7 +166,13 @@ fn take_back(edit repaired: List<Template>, edit exposure: Exposure, read: Place
   }
 
   proof no_other_link_is_new(old repaired, repaired, read, anchors, wider)
-  if wider.has_two_in_a_row() { repaired[read.template] = before } else { exposure = wider }
+  if wider.has_two_in_a_row() {
+    proof cycles.two_in_a_row_is_unsafe(repaired, wider)
+    proof unsafe_without_is_needed(old repaired, repaired, read)
+    repaired[read.template] = before
+  } else {
+    exposure = wider
+  }
 }
 
 fn set_touched(edit templates: List<Template>, read: Place, is_touched: Bool) {
@@ -151,6 +202,47 @@ spec fn is_read(templates: [Template], place: Place) -> Bool {
   place.is_in(templates) and templates[place.template].steps[place.step].action is :read(_)
 }
 
+spec fn is_touch(templates: [Template], place: Place) -> Bool {
+  place.is_in(templates) and templates[place.template].steps[place.step].action is :touch(_)
+}
+
+// Whether the templates are unsafe without this touch, whichever of their others are kept.
+spec fn is_needed(templates: [Template], touch: Place) -> Bool {
+  every fewer: List<Template> {
+    if all_add_touches(fewer, templates) and is_safe(fewer) { is_touch(fewer, touch) }
+  }
+}
+
+// Whether every way to make the templates safe by touching reads of these cycles has a touch that
+// costs at least as much as this one.
+spec fn has_no_cheaper_choice(
+  written: [Template],
+  found: [Cycle],
+  chosen: Place,
+  spared: [Text],
+) -> Bool {
+  every other: List<Template> {
+    every touches: List<Touch> {
+      if is_safe(other)
+          and only_touches(written, other, touches)
+          and every touch in touches { touch.is_justified(found) } {
+        any touch in touches {
+          cost_of_touching(written, touch.read, spared) >= cost_of_touching(written, chosen, spared)
+        }
+      }
+    }
+  }
+}
+
+// A spared table costs the most, and then a template that only reads.
+spec fn cost_of_touching(written: [Template], read: Place, spared: [Text]) -> Int {
+  if not read.is_in(written) { return 0 }
+  steps = written[read.template].steps
+  if steps[read.step].action is :read(pattern) and spared.has(pattern.table_name) { return 2 }
+  has_write = any step in steps { step.action is :write(_, _, _) }
+  if has_write { 0 } else { 1 }
+}
+
 // Whether the two are the same, except that some of the listed reads may have become touches.
 spec fn only_touches(written: [Template], repaired: [Template], touches: [Touch]) -> Bool {
   repaired.size == written.size and every position, template in written {
@@ -163,7 +255,7 @@ spec fn only_touches(written: [Template], repaired: [Template], touches: [Touch]
 }
 
 spec fn has_same_shape(before: Template, after: Template) -> Bool {
-  identical(before, Template { ..after, steps: before.steps })
+  identical(Template { ..before, steps: [] }, Template { ..after, steps: [] })
     and before.steps.size == after.steps.size
 }
 
