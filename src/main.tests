@@ -1275,3 +1275,21 @@ test "a table that can't be spared is touched all the same, with a warning" with
     expect run_command("run db book.templates both --spare booked --unrepaired").stderr == ""
   })
 }
+
+test "the README's example of sparing prints what it says" with scenarios {
+  (_, some(rest)) = readme.cut_text("## Sparing a table\n") else panic("it has an example")
+  blocks = rest.cut_text("\n## ").0.split_text("\n\n").filter(block => block.starts_with("    "))
+  [commands, usual, sparing] = blocks else panic("it has the commands and two outputs")
+  scenarios.run(main, autostart: false, () => {
+    write_file("examples/shop.records", shop_records)
+    write_file("examples/shop.templates", shop_templates)
+    write_file("examples/shop.sessions", shop_sessions)
+    results = commands.lines().map(line => run_command(line.trim_prefix("    out/unskew ")))
+    expect results.map(ran => ran.exit_code) == [0, 0, 0]
+    for at, quoted in [usual, sparing] {
+      (_, some(printed)) =
+        results[at + 1].stdout.cut_text("== With the repairs ==") else panic("it's a comparison")
+      for line in quoted.lines() { expect printed.lines().has(line.trim_prefix("    ")) }
+    }
+  })
+}
