@@ -49,3 +49,18 @@ code=0
 test "$code" = 1
 "$PROGRAM" repair many > repaired
 "$PROGRAM" check repaired > out
+
+# Sparing either of the bank's tables moves the touch to the other.
+for table in checking savings; do
+  "$PROGRAM" load "$table.db" records > out
+  "$PROGRAM" run --spare "$table" "$table.db" bank sessions > out
+  test "$(grep -c " touch " out)" = 50000
+  test "$(grep -c " read $table" out)" = 100000
+  test "$(grep -c ' committed$' out)" = 50000
+done
+
+# The long template can't do without its touches, so each of them has a warning.
+"$PROGRAM" repair many --spare y --spare x1 > repaired 2> warnings
+test "$(grep -c '^touch .* = y\[' repaired)" = "$(grep -c '^unskew: long touches y\[' warnings)"
+grep -q '^unskew: long touches' warnings
+"$PROGRAM" check repaired > out
