@@ -155,6 +155,8 @@ fn take_back(edit repaired: List<Template>, edit exposure: Exposure, read: Place
   var wider = copy exposure
   for at, step in before.steps {
     invariant wider.is_accurate(repaired)
+
+    // It has looked again at each step so far that the touch may have covered.
     invariant every earlier in 0..at {
       not conflicts.may_cover(anchors, before.steps[earlier].action)
         or wider.has_links_at(repaired, Place { ..read, step: earlier })

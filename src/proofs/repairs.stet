@@ -154,10 +154,6 @@ proof fn needed_stays_needed(more: [Template], fewer: [Template]) {
   claim every touch: Place {
     if is_needed(more, touch) { is_needed(fewer, touch) }
   }
-
-  prove every fewest: List<Template> {
-    if all_add_touches(fewest, fewer) { all_add_touches(fewest, more) }
-  }
 }
 
 // Whether each touch is still there, unless it's among the first `tried`.
