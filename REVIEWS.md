@@ -90,3 +90,66 @@ README.md or NOTES.md names each of these gaps. Each was tried, and could hurt.
   a table, while 10,000 others write in it, took 3.4 GB.
 
 Putting back an old `head` still drops the later commits without a warning. You've settled that one.
+
+## 2027-01-08, a second review, at 51258f0
+Two more bugs, both in the store's files. The first loses data, but only with hard links. The code
+hasn't changed since the review above, so its two bugs still stand.
+
+### What was tried
+- 38,000 random sets of templates and schedules, for what the last review didn't list. `check`'s
+  graph and cycles matched a model that tries real keys. Each loser was told its earliest clash,
+  each line of "No one-at-a-time order fits" was true, and with the repairs no printed order put a
+  call ahead of one that had committed before it began.
+- On those sets, `check`, `repair` and `compare` printed just what the builds from before `--spare`
+  and (for sets without totals) from before totals did, on a store that the oldest had made.
+- 100,000 random expressions matched a model. 205,000 garbled input files caused no panic, and
+  `repair` kept every other byte of those that it took.
+- 444 runs that were killed, or given a disk error, at one system call after another, while adding
+  to a log and while compacting it. None was half saved, each message was true, and the next worked.
+- Stores with permissions set, hard links, names that aren't UTF-8, and closed or full outputs.
+  Copying a store, and replacing it, while it's in use. Saving while others keep reading.
+- Size: 100,000 retries on one record, 1,000 templates on one table, a million calls of 1,000
+  templates, totals of an emptied table, and a text, a key and a sum of a million parts or more.
+
+### Bugs
+**1. Saving in a hard-linked copy of a store destroys the original.** `cp -al` makes such a copy, as
+do backup tools that link unchanged files:
+
+    unskew load data examples/bank.records
+    cp -al data trial
+    echo 'checking["bob"] = 500' > bob
+    unskew load data bob
+    unskew run trial examples/bank.templates examples/bank.sessions
+    unskew dump data
+
+- *Right answer:* Ann's two records and Bob's 500. His was reported as saved, and no later command
+  was asked to change `data`. README.md says to copy a store as a whole folder, and until the `run`
+  the two act as separate stores. Refusing the `run` would do too.
+- *What it did:* the `run` exits with 0 and no warning. Then `dump` says "data/log-1 is damaged or
+  missing", and exits with 3. Bob's record is gone from the disk, and the rest can't be read from
+  `data`. A `run` of an empty file of sessions does the same.
+
+**2. Records that were made private become readable by everyone.** With the usual umask of 022:
+
+    unskew load data examples/bank.records
+    chmod 600 data/*
+    for n in $(seq 52); do unskew load data examples/bank.records; done
+    ls -l data
+
+- *Right answer:* both files are still `-rw-------`. Nobody asked to share the records, and `head`
+  does keep its permissions through every save.
+- *What it did:* the first 51 saves keep them. The 52nd, without a warning, leaves every record in
+  `log-2`, which is `-rw-r--r--`. Closing the folder itself, by `chmod 700 data`, avoids the harm.
+
+### For the owner to decide
+- **Should a save notice that its store was restored meanwhile?** During a `run` of a million calls,
+  `cp backup/* data/` put back an older backup. The run reported every commit and exited with 0, and
+  the store was then refused as damaged. README.md doesn't say to wait until no command is running.
+- **Should a total that's never called cost anything?** On a table of a million records, one plain
+  read takes 0.2 s. If the file also has totals of that table with their stars in 15 different
+  arrangements, it takes 19 s and 3.4 GB, though none is called. README.md only says that the
+  command indexes the table.
+- **May an order swap one session's own calls?** With `--unrepaired`, let `b` begin a script that
+  copies `x[]` to `y[]`. Then `a` runs one that writes `x[]` and one that reads `y[]`, and `b`
+  commits. It prints "Same as one at a time: a.2, b, a", and exits with 0. That meets NOTES.md, but
+  `a` could never have made its calls in that order.
