@@ -1,5 +1,7 @@
 // These tests run the real main on a simulated machine.
 import codec
+import file_details
+import io
 import server/scenarios {
   CommandResult, check_all_or_nothing, check_concurrent, read_file, read_file_bytes, remove_file,
   run_command, start_command, write_file,
@@ -519,6 +521,31 @@ test "two commands at once act as if one ran after the other" with scenarios {
 
 test "a reader isn't upset by a compaction" with scenarios {
   with_store(() => check_concurrent("dump db", "load db churn", reads: ["dump db"]))
+}
+
+// As `cp -al db trial` does.
+fn link_db_as_trial() {
+  scenarios.main_host().run_function(() => {
+    {
+      io.make_folders("trial")
+      for name in io.list_names("db") { file_details.make_hard_link("db/{name}", "trial/{name}") }
+      io.sync("trial")
+    } catch error {
+      panic("{error}")
+    }
+  })
+}
+
+test "saving in a hard-linked copy leaves the original as it was" with scenarios {
+  with_store(() => {
+    link_db_as_trial()
+    write_file("bob", "checking[\"bob\"] = 500\n")
+    expect run_command("load db bob").exit_code == 0
+    expect run_command("run trial bank race") == CommandResult { stdout: repaired_race }
+    stdout = "checking[\"ann\"] = 70\nchecking[\"bob\"] = 500\nsavings[\"ann\"] = 80\n"
+    expect run_command("dump db") == CommandResult { stdout }
+    expect run_command("dump trial") == CommandResult { stdout: accounts.replace("70", "-30") }
+  })
 }
 
 test "a reader that goes away ends the tool with 141" with scenarios {
