@@ -548,6 +548,22 @@ test "saving in a hard-linked copy leaves the original as it was" with scenarios
   })
 }
 
+test "a store and its hard-linked copy can be saved to at once" with scenarios {
+  command = each(Writing.all).arguments
+  with_store(() => {
+    link_db_as_trial()
+    write_file("cy", "checking[\"cy\"] = 1\n")
+    check_concurrent(command, "load trial cy", reads: ["dump db", "dump trial"])
+  })
+}
+
+test "whatever fails, a save in a hard-linked store is all or nothing" with scenarios {
+  with_store(() => {
+    link_db_as_trial()
+    check_all_or_nothing("load db more", reads: ["dump db", "dump trial"])
+  })
+}
+
 test "a reader that goes away ends the tool with 141" with scenarios {
   with_store(() => {
     process = start_command("dump db")
