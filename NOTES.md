@@ -21,6 +21,7 @@
 8. Sparing only tables that the repairs wouldn't have touched anyway changes nothing.
 9. The touches and writes that I wrote myself stay, even in a spared table.
 10. No added touch is kept that the others make needless.
+11. Saving to one store never changes another's records.
 
 ## Other rules that a user would notice
 - A script can overlap with itself, so a cycle may pass through a template more than once.

@@ -6,8 +6,12 @@
 // A save adds to the log, syncs it, and then replaces the head, which is the moment that it
 // commits. So whatever lies past the head's size is left from a crash, and whatever is wrong before
 // it is damage. Recovery never has to guess which of the two it has found.
+//
+// A file may be another store's too, through a hard link. So the only file that a save changes in
+// place is a log that has no other name.
 import bytes { Bytes }
 import crc
+import file_details
 import io
 import ./records { Change, Key, Records }
 
@@ -101,18 +105,27 @@ pub fn Storage.save(take self, changes: [Change]) {
   claim before append(_, head, entry) { (old self).is_changed_by(head, entry, changes) }
   claim before save_head(_, head) { last append returned head }
   claim before remove_earlier_logs(_, kept) { last save_head(_, kept) returned _ }
-  claim before io.Folder.remove(_, _) { save_head returned _ }
 
-  // The folder may hold the user's files too, so a save only removes logs that the store has used.
+  // The folder may hold the user's files too. A save only clears the name of the next log, before
+  // it writes anything, and removes the logs that the store has used, once it has committed.
   claim before io.Folder.remove(_, name) {
-    any used in 1..=(old self).head.generation { name == log_name(used) }
+    if append never called {
+      name == log_name((old self).head.generation + 1)
+    } else {
+      save_head returned _ and any used in 1..=(old self).head.generation { name == log_name(used) }
+    }
   }
 
   var current = (take @records).into_owned()
   records.apply_all(edit current, changes)
 
-  head = if @logged_changes + changes.size > 2 * current.size + compaction_slack {
+  log = file_details.metadata_in(@folder, @head.log_name())
+  is_shared = log is some(found) and found.links > 1
+  head = if is_shared or @logged_changes + changes.size > 2 * current.size + compaction_slack {
     empty_log = Head { generation: @head.generation + 1, size: 0, checksum: 0 }
+
+    // A crash or a restore may have left a file of this name, which may be shared too.
+    @folder.remove(empty_log.log_name(), durable: false)
     append(@folder, empty_log, Entry { changes: records.as_changes(current) })
   } else {
     append(@folder, @head, Entry { changes })
