@@ -6,6 +6,7 @@ import server/scenarios {
   CommandResult, check_all_or_nothing, check_concurrent, read_file, read_file_bytes, remove_file,
   run_command, start_command, write_file,
 }
+import sim
 import ./helpers { bank }
 
 const bank_sessions: Str = embed "../examples/bank.sessions"
@@ -561,6 +562,48 @@ test "whatever fails, a save in a hard-linked store is all or nothing" with scen
   with_store(() => {
     link_db_as_trial()
     check_all_or_nothing("load db more", reads: ["dump db", "dump trial"])
+  })
+}
+
+// The head and the first log of db.
+fn db_files() -> List<(Text, List<u8>)> {
+  ["db/head", "db/log-1"].map(file => ("{file}", read_file_bytes(file) else panic("it's there")))
+}
+
+fn put_back(files: [(Text, List<u8>)]) {
+  for (file, contents) in files { write_file(file, contents) }
+}
+
+test "a run whose store is restored after it was read says so, and saves nothing" with scenarios {
+  with_store(() => {
+    backup = db_files()
+    write_file("pay", "p run deposit(\"ann\", 1)\n")
+    expect run_command("run db bank pay").exit_code == 0
+    latest = db_files()
+
+    // The restore comes later each time, until it's after the whole store has been read.
+    var operation = 0
+    loop {
+      put_back(latest)
+      operation += 1
+      (result, restore) = sim.pause_at_file_operation(
+        operation,
+        1m,
+        () => run_command("run db bank race"),
+        _ => put_back(backup),
+      )
+
+      expect restore is not none
+      has_read_backup = result == CommandResult { stdout: repaired_race }
+      has_read_half_of_each = result == failure(3, "db/log-1 is damaged or missing")
+      if has_read_backup or has_read_half_of_each { continue }
+      expect result
+        == failure(3, "db was replaced after this command read it, so nothing was saved")
+      break
+    }
+
+    expect db_files() == backup
+    expect run_command("dump db") == CommandResult { stdout: accounts }
   })
 }
 
