@@ -16,9 +16,13 @@ fn mark(number: Int) -> Change {
   Change { key: Key { table_name: "mark", parts: [:number(number)] }, value: :flag(true) }
 }
 
-// Adds a record that no other save does. Returns whether the save was reported.
+fn Saving.changes(self, number: Int) -> List<Change> {
+  List.filled(if @compacts { 4 * compaction_slack } else { 1 }, mark(number))
+}
+
+// Adds the record with that number. Returns whether the save was reported.
 fn Saving.attempt(self, path: Path, number: Int) -> Bool {
-  changes = List.filled(if @compacts { 4 * compaction_slack } else { 1 }, mark(number))
+  changes = @changes(number)
   cut = @cut_after else {
     open_or_create(path).save(changes)
     return true
@@ -79,4 +83,86 @@ test "that holds when what a crash left behind is linked too" {
     :save(0, saving),
     :save(1, saving),
   ])
+}
+
+type Restore = copied_over | renamed_over | head_only | logs_only | folder_moved | folder_removed
+
+fn Restore.put_back(self, backup: Path, store: Path) {
+  if self is :folder_moved { io.rename(store, "moved") }
+  if self is :folder_removed { io.remove_tree(store) }
+  io.make_folders(store)
+  for (name, contents) in files_in(backup) {
+    if (self is :head_only and name != "head") or (self is :logs_only and name == "head") {
+      continue
+    }
+
+    if self is :renamed_over {
+      io.save("{store}/{name}", contents)
+    } else {
+      file = io.open_to_write("{store}/{name}")
+      file.resize(0)
+      file.add(contents)
+    }
+  }
+}
+
+fn files_in(folder: Path) -> List<(Text, List<u8>)> {
+  if not io.exists(folder) { return [] }
+  io.list_names(folder).map(name => (name, io.read("{folder}/{name}")))
+}
+
+type MarkNumber = Int where 0 <= it < 3
+
+// Makes a store by saves that each add a record, and may compact the log.
+fn make_store(path: Path, saves: [(MarkNumber, Bool)]) {
+  _ = open_or_create(path)
+  for (number, compacts) in saves {
+    _ = Saving { compacts, cut_after: none }.attempt(path, number)
+  }
+}
+
+// The backup may be older or newer than the store, or have gone another way, even to the same size.
+test "a save is refused, and changes no file, just if its store is no longer the one it read" (
+  shared: List<(MarkNumber, Bool)>,
+  ours: (MarkNumber, Bool)?,
+  theirs: (MarkNumber, Bool)?,
+  restore: Restore,
+  compacts: Bool,
+) {
+  make_store("db", shared + [ours].filter_map(save => save))
+  make_store("backup", shared + [theirs].filter_map(save => save))
+  opened = open("db")
+  before = files_in("db")
+  var expected = copy opened.records.value
+  restore.put_back("backup", "db")
+  (restored, moved) = (files_in("db"), files_in("moved"))
+
+  changes = Saving { compacts, cut_after: none }.changes(9)
+  var refusal = ""
+  opened.save(changes) catch Problem(problem) { refusal = problem.text() }
+  if restore is :folder_moved | :folder_removed or not before.all(file => restored.has(file)) {
+    expect refusal == "db was replaced after this command read it, so nothing was saved"
+    expect files_in("db") == restored and files_in("moved") == moved
+  } else {
+    records.apply_all(edit expected, changes)
+    expect refusal == "" and read("db").value == expected
+  }
+}
+
+test "a store that has gone since it was read isn't made again" {
+  make_store("db", [(1, false)])
+  opened = open("db")
+  io.remove_tree(each("db", "db/head", "db/log-1"))
+  left = files_in("db")
+  expect opened.save([mark(2)]) fails Problem(_)
+  expect files_in("db") == left
+}
+
+test "a store can still be saved to if it has only been copied since it was read" {
+  make_store("db", [(1, false)])
+  opened = open("db")
+  copy_by_links("db", "backup")
+  backup = files_in("backup")
+  opened.save([mark(2)])
+  expect read("db").size == 2 and files_in("backup") == backup
 }
