@@ -44,6 +44,9 @@
   has either run completely or not at all.
 - An old `head` isn't damage. If that file alone is put back, and its log is still there, the store
   goes back to that time without a warning, and the next save drops the later commits.
+- A store counts as replaced if its name leads to another folder or to none, or if its `head` or the
+  committed part of its log has changed. Copying the same bytes over them doesn't stop a save. Only
+  `run` and `load` look. `dump` and `compare` save nothing, and answer for the store as they read it.
 - Conflicts are found at commit. Nobody waits, and a touch conflicts even on a missing record.
 - Two steps are only linked if one key could fit both. `x[a, a]` is never `x[1, 2]`, and a key with
   `none` in it fits nothing.

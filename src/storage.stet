@@ -25,13 +25,14 @@ Head is Bytes { is_saved = true }
 data Entry { changes: List<Change> }
 Entry is Bytes { is_saved = true }
 
-pub type Problem = not_a_store(Text) | damaged(Text) | maybe_saved(io.Error)
+pub type Problem = not_a_store(Text) | damaged(Text) | replaced(Text) | maybe_saved(io.Error)
 
 pub Problem is Shown {
   fn text(self) -> Text {
     match self {
       :not_a_store(folder) => "{folder} isn't a store"
       :damaged(file) => "{file} is damaged or missing"
+      :replaced(folder) => "{folder} was replaced after this command read it, so nothing was saved"
       :maybe_saved(error) => {
         "{error.unquoted()}. Either all of the changes were saved or none, and dump will show which"
       }
@@ -42,6 +43,7 @@ pub Problem is Shown {
 // An open store. It holds the folder's lock until it's dropped.
 pub type Storage {
   pub readonly records: Frozen<Records>,
+  path: Path,
   folder: io.Folder,
   lock: io.Lock,
   head: Head,
@@ -60,13 +62,13 @@ pub fn read(path: Path) -> Frozen<Records> {
     Log.line("unskew: a power cut could still undo the latest save: {error}")
   }
 
-  recover(folder, lock).records
+  recover(path, folder, lock).records
 }
 
 pub fn open(path: Path) -> Storage {
   folder = io.Folder.open_to_edit(path)
   lock = folder.lock()
-  recover(folder, lock)
+  recover(path, folder, lock)
 }
 
 // Makes an empty store if the folder is missing or empty.
@@ -79,10 +81,10 @@ pub fn open_or_create(path: Path) -> Storage {
     save_head(folder, Head { generation: 1, size: 0, checksum: 0 })
   }
 
-  recover(folder, lock)
+  recover(path, folder, lock)
 }
 
-fn recover(take folder: io.Folder, take lock: io.Lock) -> Storage {
+fn recover(path: Path, take folder: io.Folder, take lock: io.Lock) -> Storage {
   head = read_head(folder)
   log = read_log(folder, head)
   var current = Records(), logged_changes = 0, at = 0
@@ -94,7 +96,7 @@ fn recover(take folder: io.Folder, take lock: io.Lock) -> Storage {
     logged_changes += max(entry.changes.size, 1)
   }
 
-  Storage { records: Frozen.of(current), folder, lock, head, logged_changes }
+  Storage { records: Frozen.of(current), path, folder, lock, head, logged_changes }
 }
 
 // Saves all of the changes or none. It uses up the store, since after a failure only the files can
@@ -119,6 +121,8 @@ pub fn Storage.save(take self, changes: [Change]) {
   var current = (take @records).into_owned()
   records.apply_all(edit current, changes)
 
+  if is_replaced(@path, @folder, @head) { fail Problem.replaced(@folder.name) }
+
   log = file_details.metadata_in(@folder, @head.log_name())
   is_shared = log is some(found) and found.links > 1
   head = if is_shared or @logged_changes + changes.size > 2 * current.size + compaction_slack {
@@ -136,6 +140,18 @@ pub fn Storage.save(take self, changes: [Change]) {
   // The changes are committed, so a failure here mustn't be reported as theirs. The next save
   // removes whatever is left.
   remove_earlier_logs(@folder, head) catch _ {}
+}
+
+// Whether the path now leads to another folder, or the files no longer hold what the head
+// committed. The lock doesn't keep out a restore, and one can leave the sizes and times as they
+// were.
+fn is_replaced(path: Path, folder: io.Folder, head: Head) -> Bool {
+  named = io.stat(path) else return true
+  opened = folder.stat() else return true
+  if not named.is_same_file(opened) { return true }
+  latest = read_head(folder) catch Problem(_) { return true }
+  _ = read_log(folder, head) catch Problem(_) { return true }
+  latest != head
 }
 
 // Whether adding this entry to that head's log makes just these changes to the records. Either it
