@@ -7,6 +7,7 @@ import server/scenarios {
   run_command, start_command, write_file,
 }
 import sim
+import unix
 import ./helpers { bank }
 
 const bank_sessions: Str = embed "../examples/bank.sessions"
@@ -524,16 +525,17 @@ test "a reader isn't upset by a compaction" with scenarios {
   with_store(() => check_concurrent("dump db", "load db churn", reads: ["dump db"]))
 }
 
+// Does what the user would in a shell.
+fn on_machine<T: Owned>(work: fn() -> T fails io.Error) -> T {
+  scenarios.main_host().run_function(() => work() catch error { panic("{error}") })
+}
+
 // As `cp -al db trial` does.
 fn link_db_as_trial() {
-  scenarios.main_host().run_function(() => {
-    {
-      io.make_folders("trial")
-      for name in io.list_names("db") { file_details.make_hard_link("db/{name}", "trial/{name}") }
-      io.sync("trial")
-    } catch error {
-      panic("{error}")
-    }
+  on_machine(() => {
+    io.make_folders("trial")
+    for name in io.list_names("db") { file_details.make_hard_link("db/{name}", "trial/{name}") }
+    io.sync("trial")
   })
 }
 
@@ -604,6 +606,31 @@ test "a run whose store is restored after it was read says so, and saves nothing
 
     expect db_files() == backup
     expect run_command("dump db") == CommandResult { stdout: accounts }
+  })
+}
+
+// Every file in db, even a hidden one.
+fn db_details() -> List<(Text, unix.Metadata)> {
+  on_machine(() => io.list_names("db").filter_map(name => {
+    (name, try file_details.metadata("db/{name}", follow: false))
+  }))
+}
+
+fn set_db_permissions(mode: Int, group: Int? = none) {
+  on_machine(
+    () => for name in io.list_names("db") {
+      file_details.chown("db/{name}", none, group)
+      file_details.chmod("db/{name}", mode)
+    }
+  )
+}
+
+test "private records stay private when the log is compacted" with scenarios {
+  with_store(() => {
+    set_db_permissions(0o600)
+    for _ in 0..52 { expect run_command("load db accounts").exit_code == 0 }
+    expect db_details().map(((name, file)) => "{name} {file.mode.to_radix(8, 3)}")
+      == ["head 600", "log-2 600"]
   })
 }
 
