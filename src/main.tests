@@ -634,6 +634,51 @@ test "private records stay private when the log is compacted" with scenarios {
   })
 }
 
+// Each way in which a save comes by its log.
+type LogSource = current | compaction | hard_link | leftover | first
+
+// Gets db ready, with those permissions, and returns the command that saves.
+fn LogSource.prepare(self, mode: Int, group: Int) -> Text {
+  if self is :hard_link { link_db_as_trial() }
+  if self is :first {
+    on_machine(() => {
+      io.remove_tree("db")
+      _ = storage.open_or_create("db") catch storage.Problem(problem) { panic("{problem}") }
+    })
+  }
+
+  set_db_permissions(mode, group)
+
+  // Whoever has opened a public file can read what's put in it later, as they can by another name.
+  write_file("public", "left over")
+  if self is :leftover {
+    on_machine(() => file_details.make_hard_link("public", "db/log-2"))
+  }
+
+  if self is :compaction | :leftover { "load db churn" } else { "load db more" }
+}
+
+test "a save keeps the files' permissions, and none is more open even for a moment" with scenarios {
+  source = each(LogSource.all)
+  (mode, umask, group) = (each(0o600, 0o640, 0o660), each(0, 0o077), 50)
+  operation = each(1..=100)
+  with_store(() => {
+    command = source.prepare(mode, group)
+    scenarios.main_host().edit_disk(disk => disk.default_umask = umask)
+    (result, midway) =
+      sim.pause_at_file_operation(operation, 1m, () => run_command(command), _ => db_details())
+    if operation == 100 { expect midway is none }
+    public = on_machine(() => file_details.metadata("public", follow: false))
+    for (_, file) in midway else [] {
+      allowed = if file.group == group { mode } else { 0o600 }
+      expect (file.mode | allowed) == allowed or file.inode == public?.inode
+    }
+
+    expect result.exit_code == 0 and read_file("public") == "left over"
+    expect db_details().map(((_, file)) => (file.mode, file.group)) == [(mode, group); 2]
+  })
+}
+
 test "a reader that goes away ends the tool with 141" with scenarios {
   with_store(() => {
     process = start_command("dump db")
