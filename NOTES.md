@@ -22,6 +22,7 @@
 9. The touches and writes that I wrote myself stay, even in a spared table.
 10. No added touch is kept that the others make needless.
 11. Saving to one store never changes another's records.
+12. A save never lets anyone read records who couldn't before.
 
 ## Other rules that a user would notice
 - A script can overlap with itself, so a cycle may pass through a template more than once.
@@ -47,6 +48,9 @@
 - A store counts as replaced if its name leads to another folder or to none, or if its `head` or the
   committed part of its log has changed. Copying the same bytes over them doesn't stop a save. Only
   `run` and `load` look. `dump` and `compare` save nothing, and answer for the store as they read it.
+- A new log gets the mode, group and ACL of the one before it, and a store's first log those of
+  `head`, which follows the umask when it's made. If whoever saves can't give it that group, it gets
+  narrower permissions. Unless that's root, the files that a save makes become theirs.
 - Conflicts are found at commit. Nobody waits, and a touch conflicts even on a missing record.
 - Two steps are only linked if one key could fit both. `x[a, a]` is never `x[1, 2]`, and a key with
   `none` in it fits nothing.

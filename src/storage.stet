@@ -130,8 +130,10 @@ pub fn Storage.save(take self, changes: [Change]) {
 
     // A crash or a restore may have left a file of this name, which may be shared too.
     @folder.remove(empty_log.log_name(), durable: false)
+    create_log(@folder, empty_log.log_name(), @head)
     append(@folder, empty_log, Entry { changes: records.as_changes(current) })
   } else {
+    if log is none { create_log(@folder, @head.log_name(), @head) }
     append(@folder, @head, Entry { changes })
   }
 
@@ -152,6 +154,13 @@ fn is_replaced(path: Path, folder: io.Folder, head: Head) -> Bool {
   latest = read_head(folder) catch Problem(_) { return true }
   _ = read_log(folder, head) catch Problem(_) { return true }
   latest != head
+}
+
+// From the start, a new log is no more open than the current one, whose permissions it gets. A
+// store that has never been saved to only has a head to go by.
+fn create_log(folder: io.Folder, name: Str, current: Head) {
+  model = if folder.exists(current.log_name()) { current.log_name() } else { "head" }
+  _ = folder.create_new(name, replacing: model)
 }
 
 // Whether adding this entry to that head's log makes just these changes to the records. Either it
