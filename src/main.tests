@@ -1434,6 +1434,119 @@ test "a table that can't be spared is touched all the same, with a warning" with
   })
 }
 
+const sales_and_stock = """
+  config["cost"] = 4
+  sale[0] = 3
+  sale[1] = 9
+  sale[2] = 9
+  stock["bolt"] = 10
+  stock["nut"] = 10
+
+  """
+
+const prices = """
+  template sell(item)
+    read s = stock[item]
+    read p = config["price", item]
+    write last[item] = p * s
+  end
+  template reprice(item)
+    touch s = stock[item]
+    read c = config["cost"]
+    write config["price", item] = c * 2
+  end
+  template deliver(item, n, c)
+    write stock[item] = n
+    write last[item] = 0
+    write config["cost"] = c
+  end
+
+  """
+
+const cost_warning = `unskew: reprice touches config["cost"] (line 8) despite --spare, `
+  + "since touching the dangerous reads of unspared tables won't do. "
+  + "Touching some other read by hand might.\n"
+
+// Runs a test's commands on a machine whose store, db, has three sales and some stock.
+fn with_sales(scene: fn()) {
+  scenarios.run(main, autostart: false, files: [("start.records", sales_and_stock)], () => {
+    write_file("prices.templates", prices)
+    calls = """
+      a begin reprice("nut")
+      b begin reprice("bolt")
+      a commit
+      b commit
+
+      """
+    write_file("prices.sessions", calls)
+    expect run_command("load db start.records") == CommandResult { stdout: "Loaded 6 records.\n" }
+    scene()
+  })
+}
+
+test "the warning of --spare allows that a touch by hand may do, as one does here" with scenarios {
+  with_sales(() => {
+    stdout = """
+      Possible conflicts:
+        sell     -> sell     write-write          last
+        sell     -> reprice  read-write, exposed  config
+        sell     -> deliver  read-write, covered  stock
+        sell     -> deliver  write-write          last
+        reprice  -> sell     write-read           config
+        reprice  -> reprice  write-write          config
+        reprice  -> reprice  touch-touch          stock
+        reprice  -> deliver  read-write, exposed  config
+        reprice  -> deliver  read-write, covered  stock
+        deliver  -> sell     write-read           stock
+        deliver  -> sell     write-write          last
+        deliver  -> reprice  write-read           stock, config
+        deliver  -> deliver  write-write          stock, last, config
+
+      Dangerous cycles:
+        C1: sell -> reprice -> deliver -> sell
+          sell reads config["price", item] (line 3), which reprice overwrites (line 9)
+          reprice reads config["cost"] (line 8), which deliver overwrites (line 14)
+          deliver writes stock[item] (line 12), which sell reads (line 2)
+
+      Repairs:
+        reprice touches config["cost"] (line 8), to break C1: sell -> reprice -> deliver -> sell
+
+      """
+    expect run_command("check prices.templates --spare config")
+      == CommandResult { exit_code: 1, stdout, stderr: cost_warning }
+
+    by_hand = prices.replace("read s = stock", "touch s = stock")
+    write_file("by_hand", by_hand)
+    expect run_command("repair by_hand --spare config") == CommandResult { stdout: by_hand }
+  })
+}
+
+test "run gives that warning too, and saves what commits" with scenarios {
+  with_sales(() => {
+    stdout = """
+      Repairs:
+        reprice touches config["cost"] (line 8), to break C1: sell -> reprice -> deliver -> sell
+      Sessions:
+        a  begin reprice("nut")
+        b  begin reprice("bolt")
+        a  touch stock["nut"] = 10
+        a  touch config["cost"] = 4
+        a  write config["price", "nut"] = 8
+        a  committed
+        b  touch stock["bolt"] = 10
+        b  touch config["cost"] = 4
+        b  write config["price", "bolt"] = 8
+        b  rolled back: another session wrote config["cost"] first
+      Changed records:
+        config["price", "nut"] = 8
+      Same as one at a time: a
+
+      """
+    expect run_command("run db prices.templates prices.sessions --spare config")
+      == CommandResult { stdout, stderr: cost_warning }
+  })
+}
+
 test "the README's example of sparing prints what it says" with scenarios {
   (_, some(rest)) = readme.cut_text("## Sparing a table\n") else panic("it has an example")
   blocks = rest.cut_text("\n## ").0.split_text("\n\n").filter(block => block.starts_with("    "))
