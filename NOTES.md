@@ -1,10 +1,7 @@
 # Notes
 
 ## Open questions about the spec
-- What should `--spare` do when the cycles can't all be broken at reads of other tables? The ticket
-  doesn't say, and leaving a cycle would break rule 1. So the repairs then touch the spared reads
-  that they can't do without, list them as usual, and warn of each on standard error. The exit code
-  is as usual. The other choice would be to refuse the command.
+None.
 
 ## Rules that must always hold
 1. The committed runs of my repaired scripts always match some one-at-a-time order, even when
@@ -30,7 +27,7 @@
   that no real run completes. A script that reads a record and writes it back with a `when` may get
   a touch, and then a session that writes nothing can lose a conflict.
 - A template with no `write` only gets a touch under `--spare`, and only if touching the other
-  templates' unspared reads won't do. The touches needn't be the fewest possible.
+  templates' unspared dangerous reads won't do. The touches needn't be the fewest possible.
 - A read that's in no dangerous cycle is never touched (rule 4), even if that would spare a table or
   a template that only reads.
 - `run` and `compare` print "Repairs:" or "Nothing needs repair." above the repaired sessions, for

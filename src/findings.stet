@@ -49,13 +49,14 @@ pub fn added_writes(repair: Repair) -> Text {
   text
 }
 
-// A warning for each touch that had to be added in a spared table.
+// A warning for each touch that was added in a spared table.
 pub fn spared_touches(repair: Repair, spared: [Text]) -> List<Text> {
   repair.touches.filter_map(touch => {
     if not repairs.is_spared(repair.templates, touch.read, spared) { return none }
     name = repair.templates[touch.read.template].name
     record = record_at(repair.templates, touch.read)
-    "{name} touches {record} despite --spare, since the cycles can't all be broken at other tables"
+    "{name} touches {record} despite --spare, since touching the dangerous reads of unspared "
+      + "tables won't do. Touching some other read by hand might."
   })
 }
 

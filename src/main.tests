@@ -1417,7 +1417,8 @@ test "a table that can't be spared is touched all the same, with a warning" with
       `p begin book("saw", 1, "bob")` + "\n" + `q run book("saw", 1, "cy")` + "\np commit\n",
     )
     stderr = "unskew: book touches booked[machine, day, *] (line 2) despite --spare, "
-      + "since the cycles can't all be broken at other tables\n"
+      + "since touching the dangerous reads of unspared tables won't do. "
+      + "Touching some other read by hand might.\n"
     for command in [
       "check book.templates",
       "repair book.templates",

@@ -13,7 +13,7 @@ pub data Touch { read: Place, cycle: Size }
 // `cycles` are those of the templates as they were written, and `templates` are the repaired ones.
 pub data Repair { cycles: List<Cycle>, touches: List<Touch>, templates: List<Template> }
 
-// A read of a `spared` table is only touched if the cycles can't all be broken at other tables.
+// A read of a `spared` table is only touched if touching the others' dangerous reads won't do.
 pub fn repair(written: [Template], spared: [Text] = []) -> Repair {
   claim is_safe(result.templates)
   claim if is_safe(written) { result.touches.is_empty() and result.templates == written }
