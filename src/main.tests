@@ -1565,3 +1565,235 @@ test "the README's example of sparing prints what it says" with scenarios {
     }
   })
 }
+
+const sales = """
+  template sell(p)
+    read n = count sale[*]
+    write sale[n] = p
+  end
+  template put(id, v)
+    write sale[id] = v
+  end
+  template report()
+    read a = count sale[*]
+    read b = sum sale[*]
+    read c = min sale[*]
+    read d = max sale[*]
+  end
+  template amend(id, v)
+    write sale[id] = v
+    read a = count sale[*]
+    read b = sum sale[*]
+    read c = min sale[*]
+    read d = max sale[*]
+  end
+
+  """
+
+test "totals follow sales that overlap, are removed, aren't numbers or overflow" with scenarios {
+  with_sales(() => {
+    expect run_command("run db prices.templates prices.sessions --spare config").exit_code == 0
+    write_file("sales.templates", sales)
+    numbers = """
+      old begin report()
+      a begin sell(5)
+      b begin sell(1)
+      a commit
+      mid begin report()
+      b commit
+      c begin sell(100)
+      c step
+      c step
+      c abort
+      new run report()
+      old commit
+      mid commit
+
+      """
+    write_file("numbers.sessions", numbers)
+    numbers_output = """
+      Repairs:
+        sell touches sale[*] (line 2), to break C1: sell -> sell -> sell
+        amend touches sale[*] (line 19), to break C9: amend -> sell -> amend
+      Sessions:
+        old  begin report()
+        a    begin sell(5)
+        b    begin sell(1)
+        a    touch count sale[*] = 3
+        a    write sale[3] = 5
+        a    committed
+        mid  begin report()
+        b    touch count sale[*] = 3
+        b    write sale[3] = 1
+        b    rolled back: another session wrote sale[*] first
+        b    begin sell(1)
+        b    touch count sale[*] = 4
+        b    write sale[4] = 1
+        b    committed
+        c    begin sell(100)
+        c    touch count sale[*] = 5
+        c    write sale[5] = 100
+        c    rolled back: it wasn't asked to commit
+        new  begin report()
+        new  read count sale[*] = 5
+        new  read sum sale[*] = 27
+        new  read min sale[*] = 1
+        new  read max sale[*] = 9
+        new  committed
+        old  read count sale[*] = 3
+        old  read sum sale[*] = 21
+        old  read min sale[*] = 3
+        old  read max sale[*] = 9
+        old  committed
+        mid  read count sale[*] = 4
+        mid  read sum sale[*] = 26
+        mid  read min sale[*] = 3
+        mid  read max sale[*] = 9
+        mid  committed
+      Changed records:
+        sale[3] = 5
+        sale[4] = 1
+      Same as one at a time: old, a, mid, b, new
+
+      """
+    expect run_command("run db sales.templates numbers.sessions --retry")
+      == CommandResult { stdout: numbers_output }
+
+    removals = """
+      r run report()
+      old begin report()
+      a run amend(1, none)
+      a run amend(2, 4)
+      a run amend(3, none)
+      old commit
+      r run report()
+
+      """
+    write_file("removals.sessions", removals)
+    removals_output = """
+      Repairs:
+        sell touches sale[*] (line 2), to break C1: sell -> sell -> sell
+        amend touches sale[*] (line 19), to break C9: amend -> sell -> amend
+      Sessions:
+        r    begin report()
+        r    read count sale[*] = 5
+        r    read sum sale[*] = 27
+        r    read min sale[*] = 1
+        r    read max sale[*] = 9
+        r    committed
+        old  begin report()
+        a    begin amend(1, none)
+        a    write sale[1] = none
+        a    read count sale[*] = 4
+        a    read sum sale[*] = 18
+        a    read min sale[*] = 1
+        a    touch max sale[*] = 9
+        a    committed
+        a.2  begin amend(2, 4)
+        a.2  write sale[2] = 4
+        a.2  read count sale[*] = 4
+        a.2  read sum sale[*] = 13
+        a.2  read min sale[*] = 1
+        a.2  touch max sale[*] = 5
+        a.2  committed
+        a.3  begin amend(3, none)
+        a.3  write sale[3] = none
+        a.3  read count sale[*] = 3
+        a.3  read sum sale[*] = 8
+        a.3  read min sale[*] = 1
+        a.3  touch max sale[*] = 4
+        a.3  committed
+        old  read count sale[*] = 5
+        old  read sum sale[*] = 27
+        old  read min sale[*] = 1
+        old  read max sale[*] = 9
+        old  committed
+        r.2  begin report()
+        r.2  read count sale[*] = 3
+        r.2  read sum sale[*] = 8
+        r.2  read min sale[*] = 1
+        r.2  read max sale[*] = 4
+        r.2  committed
+      Changed records:
+        sale[1] = none
+        sale[2] = 4
+        sale[3] = none
+      Same as one at a time: r, old, a, a.2, a.3, r.2
+
+      """
+    expect run_command("run db sales.templates removals.sessions")
+      == CommandResult { stdout: removals_output }
+
+    odd = """
+      r run report()
+      a run put(7, "void")
+      r run report()
+      a run put(7, 9223372036854775807)
+      r run report()
+      a run put(8, -12)
+      r run report()
+      a run amend(7, none)
+
+      """
+    write_file("odd.sessions", odd)
+    odd_output = """
+      Repairs:
+        sell touches sale[*] (line 2), to break C1: sell -> sell -> sell
+        amend touches sale[*] (line 19), to break C9: amend -> sell -> amend
+      Sessions:
+        r    begin report()
+        r    read count sale[*] = 3
+        r    read sum sale[*] = 8
+        r    read min sale[*] = 1
+        r    read max sale[*] = 4
+        r    committed
+        a    begin put(7, "void")
+        a    write sale[7] = "void"
+        a    committed
+        r.2  begin report()
+        r.2  read count sale[*] = 4
+        r.2  rolled back: line 10: expected a number, but got "void"
+        a.2  begin put(7, 9223372036854775807)
+        a.2  write sale[7] = 9223372036854775807
+        a.2  committed
+        r.3  begin report()
+        r.3  read count sale[*] = 4
+        r.3  rolled back: line 10: 9223372036854775815 doesn't fit in 64 bits
+        a.3  begin put(8, -12)
+        a.3  write sale[8] = -12
+        a.3  committed
+        r.4  begin report()
+        r.4  read count sale[*] = 5
+        r.4  read sum sale[*] = 9223372036854775803
+        r.4  read min sale[*] = -12
+        r.4  read max sale[*] = 9223372036854775807
+        r.4  committed
+        a.4  begin amend(7, none)
+        a.4  write sale[7] = none
+        a.4  read count sale[*] = 4
+        a.4  read sum sale[*] = -4
+        a.4  read min sale[*] = -12
+        a.4  touch max sale[*] = 4
+        a.4  committed
+      Changed records:
+        sale[8] = -12
+      Same as one at a time: r, a, a.2, a.3, r.4, a.4
+
+      """
+    expect run_command("run db sales.templates odd.sessions")
+      == CommandResult { stdout: odd_output }
+
+    stdout = """
+      config["cost"] = 4
+      config["price", "nut"] = 8
+      sale[0] = 3
+      sale[2] = 4
+      sale[4] = 1
+      sale[8] = -12
+      stock["bolt"] = 10
+      stock["nut"] = 10
+
+      """
+    expect run_command("dump db") == CommandResult { stdout }
+  })
+}

@@ -1,4 +1,6 @@
-import ./helpers { records_of, templates_of }
+import random
+import ./helpers { key_with, records_of, span_of, templates_of }
+import ./totals { Total }
 
 // t0 adds b to x[a] unless that would take it below 0, and t1 shows x[a] and x[b].
 const bodies = [
@@ -98,4 +100,86 @@ test "the loser is told its earliest write or touch that clashed" {
   expect lost_on(winner, "write x[1] = 2; touch n = sum y[a, *]; write x[1] = 3") == "x[1]"
   expect lost_on(winner, "touch n = sum y[b, *]; write x[1] = 2; touch m = sum y[a, *]") == "x[1]"
   expect lost_on(winner, "touch n = sum y[*, 5]; touch m = sum y[a, *]") == "y[*, 5]"
+}
+
+// Few numbers, so that they tie. About `odd` in a hundred aren't numbers, or can overflow a sum.
+fn random_value(edit rng: random.Rng, odd: Int) -> Value {
+  if rng.below(10) == 0 { return :absent }
+  if rng.below(100) >= odd { return :number(rng.below(30) - 15) }
+  match rng.below(3) {
+    0 => :number(Int.max_value())
+    1 => :number(Int.min_value())
+    else => :text("text {rng.below(1000)}")
+  }
+}
+
+// Each of these may write two records in row 0 or 1 of t, and then takes one total.
+const totalings: List<(Total, Text)> =
+  Total.all.flat_map(total => ["0, *", "*, *"].map(parts => (total, "{parts}")))
+
+fn totaling_templates() -> List<Template> {
+  var source = ""
+  for number, (total, parts) in totalings {
+    source.add("template t{number}(writes, row, a, v, b, w)\nwrite t[row, a] = v when writes > 0\n")
+    source.add("write t[0, b] = w when writes > 1\nread n = {total.name} t[{parts}]\nend\n")
+  }
+
+  templates.parse(source)
+}
+
+// Up to eight calls are open at once, and they end in any order.
+fn random_totalings(edit rng: random.Rng, columns: Size, odd: Int) -> Text {
+  var text = "", is_open = [false; 8]
+  for _ in 0..600 {
+    session = rng.below(8)
+    if is_open[session] {
+      text.add("s{session} commit\n")
+    } else {
+      cells = List.filled_by(2, _ => "{rng.below(columns)}, {random_value(edit rng, odd)}")
+      arguments = "{rng.below(3)}, {rng.below(2)}, {cells.join(", ")}"
+      text.add("s{session} begin t{rng.below(totalings.size)}({arguments})\n")
+    }
+
+    is_open[session] = not is_open[session]
+  }
+
+  text
+}
+
+// The model gives each session a copy of all the records, and looks at each of them for each total.
+test "a total is what reading every fitting record gives, however many there are" (seed: u64) {
+  var rng = random.new(seed), committed = Records()
+  (columns, odd) = (1 + rng.below(80), [0, 2, 10, 90][rng.below(4)])
+  for cell in 0..2 * columns {
+    value = random_value(edit rng, odd)
+    records.apply(edit committed, Change { key: key_with([cell % 2, cell / 2]), value })
+  }
+
+  set = totaling_templates()
+  schedule = schedules.parse(random_totalings(edit rng, columns, odd), set)
+  var seen = Map<Size, Records>(), written = Map<Size, List<Change>>()
+  for entry in play(Frozen.of(committed), set, schedule, retries: rng.below(2) == 0).trace {
+    (total, parts) = totalings[schedule.calls[entry.call].template]
+    match entry.happening {
+      :began => {
+        seen[entry.call] = committed
+        written[entry.call] = []
+      }
+      :did(:wrote(key, value)) => {
+        records.apply(edit seen[entry.call], Change { key, value })
+        written[entry.call].push(Change { key, value })
+      }
+      :did(:read_total(_, _, value)) => expect "{value}" == total_of(seen[entry.call], total, parts)
+      :stopped(stop) =>
+        expect stop is :fault(_, said) and said == total_of(seen[entry.call], total, parts)
+      :committed => records.apply_all(edit committed, written[entry.call])
+      else => {}
+    }
+  }
+}
+
+fn total_of(all: Records, total: Total, parts: Str) -> Text {
+  span = span_of(parts.replace(",", ""))
+  value = total.of(all.filter((key, _) => span.fits(key))) catch fault { return fault.message }
+  "{value}"
 }
