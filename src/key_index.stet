@@ -3,10 +3,16 @@ import ./records { Key }
 import ./snapshots { Time }
 import ./spans { Shapes, Span }
 
-type Departure { time: Time, key: Key }
+// A commit's write or touch of a key.
+pub data Written { time: Time, key: Key }
 
-// The keys of one span that have a record now, and each time that a commit left one without.
-type Listing { present: Set<Key> = Set(), departures: List<Departure> = [] }
+// The keys of one span that have a record now, each time that a commit wrote or touched one, and
+// those of the times that left it without a record.
+type Listing {
+  present: Set<Key> = Set(),
+  writes: List<Written> = [],
+  departures: List<Written> = [],
+}
 
 // Each key is listed under each span of these shapes that it fits. So a table that has no totals
 // costs nothing.
@@ -19,10 +25,16 @@ pub type KeyIndex {
   claim every method { identical(@shapes, old @shapes) }
 
 spec fn Listing.suits(self, span: Span, now: Time) -> Bool {
-  (every key in @present { span.covers(key) }) and every i, departure in @departures {
-    span.covers(departure.key)
-      and departure.time <= now
-      and every j in 0..i { @departures[j].time <= departure.time }
+  (every key in @present { span.covers(key) })
+    and are_in_order(@writes, span, now)
+    and are_in_order(@departures, span, now)
+}
+
+spec fn are_in_order(writes: [Written], span: Span, now: Time) -> Bool {
+  every i, write in writes {
+    span.covers(write.key)
+      and write.time <= now
+      and every j in 0..i { writes[j].time <= write.time }
   }
 }
 
@@ -44,7 +56,18 @@ pub spec fn KeyIndex.lists(self, key: Key, since: Time) -> Bool {
   }
 }
 
-// Notes that the key was written or touched at that time, and whether it then had a record.
+// Whether `writes_in` finds the key, in each span that it fits.
+pub spec fn KeyIndex.lists_write(self, key: Key, since: Time, until: Time) -> Bool {
+  every span: Span {
+    if @shapes.include(span) and span.covers(key) {
+      @listings.get(span) is some(listing)
+        and any write in listing.writes { write.key == key and since < write.time <= until }
+    }
+  }
+}
+
+// Notes that the key was written or touched at that time, and whether it then had a record. At time
+// 0, it's one that the store began with.
 pub fn KeyIndex.note(edit self, key: Key, time: Time, is_present: Bool) {
   require time >= @now
   claim @now == time
@@ -58,6 +81,17 @@ pub fn KeyIndex.note(edit self, key: Key, time: Time, is_present: Bool) {
     }
   }
 
+  claim every other: Key {
+    every since: Time {
+      every until: Time {
+        if (old self).lists_write(other, since, until)
+            or (other == key and time > 0 and since < time <= until) {
+          @lists_write(other, since, until)
+        }
+      }
+    }
+  }
+
   @now = time
   around = @shapes.around(key)
   for at, span in around {
@@ -67,8 +101,15 @@ pub fn KeyIndex.note(edit self, key: Key, time: Time, is_present: Bool) {
       }
     }
 
+    invariant every done in around[..at] {
+      @listings.get(done) is some(listing)
+        and (time <= 0 or listing.writes.has(Written { time, key }))
+    }
+
     invariant every listed, before in old @listings {
-      @listings.get(listed) is some(listing) and listing.keeps_others(before, key)
+      @listings.get(listed) is some(listing)
+        and listing.keeps_others(before, key)
+        and before.writes.is_prefix_of(listing.writes)
     }
 
     @listings.get_or_insert(span, Listing {}).note(key, time, is_present)
@@ -82,11 +123,12 @@ fn Listing.note(edit self, key: Key, time: Time, is_present: Bool) {
 
   claim @keeps_others(old self, key)
 
+  if time > 0 { @writes.push(Written { time, key }) }
   if is_present {
     @present.add(key)
   } else {
     _ = @present.swap_remove(key)
-    @departures.push(Departure { time, key })
+    @departures.push(Written { time, key })
   }
 }
 
@@ -108,4 +150,18 @@ pub fn KeyIndex.keys_in(self, span: Span, since: Time) -> List<Key> {
   listing = @listings.get(span) else return []
   earlier = listing.departures.partition_point(departure => departure.time <= since)
   listing.present.keys() + listing.departures[earlier..].map(departure => departure.key)
+}
+
+// The writes and touches of the span's keys that came after one time, up to and including another.
+pub fn KeyIndex.writes_in(self, span: Span, since: Time, until: Time) -> [Written] {
+  claim every write in result { span.covers(write.key) }
+  claim every key: Key {
+    if @shapes.include(span) and span.covers(key) and @lists_write(key, since, until) {
+      any write in result { write.key == key }
+    }
+  }
+
+  listing = @listings.get(span) else return []
+  so_far = listing.writes[..listing.writes.partition_point(write => write.time <= until)]
+  so_far[so_far.partition_point(write => write.time <= since)..]
 }

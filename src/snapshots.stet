@@ -54,8 +54,15 @@ pub type Store {
   claim every _, history in @histories { history.last_written <= @now }
   claim every key: Key {
     every since: Time {
-      if @value_at(key, since) is not :absent or @is_record_written(key, since) {
-        @index.lists(key, since)
+      if @value_at(key, since) is not :absent { @index.lists(key, since) }
+    }
+  }
+  claim every key: Key {
+    every since: Time {
+      every until: Time {
+        if until >= @now and @is_record_written(key, since) {
+          @index.lists_write(key, since, until)
+        }
       }
     }
   }
@@ -192,6 +199,7 @@ spec fn Store.has_taken(self, before: Store, key: Key, write: Write?) -> Bool {
 }
 
 fn Store.write(edit self, key: Key, write: Write) {
+  require @now > 0
   claim @now == old @now and identical(@touches, old @touches)
   claim every other: Key {
     @has_taken(old self, other, if other == key { write } else { none })
@@ -250,7 +258,7 @@ fn Store.is_span_written(self, span: Span, since: Time) -> Bool {
   claim result == any key: Key { span.covers(key) and @is_written_since(key, since) }
 
   @touches.overlaps(span, since)
-    or @index.keys_in(span, since).any(key => @is_record_written(key, since))
+    or @index.writes_in(span, since, @now).any(write => @is_record_written(write.key, since))
 }
 
 // How the newest records differ from those that the store began with, in order of their keys.
