@@ -16,7 +16,7 @@ pub spec fn reads_are_right(trace: [TraceEntry], base: Records) -> Bool {
     :did(:read(key, value)) | :did(:touched(key, value)) =>
       value == seen(earlier, base, last.call, key)
     :did(:read_total(total, span, value)) | :did(:touched_total(total, span, value)) => {
-      any found: Records {
+      any found: SpecMap<Key, Value> {
         total.gives(found, value) and every key: Key {
           span.selects(found, key, seen(earlier, base, last.call, key))
         }

@@ -85,7 +85,7 @@ pub fn sort(edit changes: List<Change>) {
   changes.sort_with((a, b) => is_before(a.key, b.key))
 }
 
-fn is_before(a: Key, b: Key) -> Bool {
+pub fn is_before(a: Key, b: Key) -> Bool {
   if a.table_name != b.table_name { return a.table_name < b.table_name }
   for at, part in a.parts {
     other = b.parts.get(at) else return false

@@ -90,14 +90,16 @@ pub fn Store.value_at(self, key: Key, snapshot: Time) -> Value {
 // The records that fit the span, in the snapshot at that time.
 pub fn Store.records_in(self, span: Span, snapshot: Time) -> Records {
   require @index.shapes.has(span)
-  claim every key: Key { span.selects(result, key, @value_at(key, snapshot)) }
+  claim every key: Key {
+    span.selects(SpecMap.of(result), key, @value_at(key, snapshot))
+  }
 
   keys = @index.keys_in(span, snapshot)
   var found = Records()
   for at, key in keys {
     invariant every other: Key {
       if keys[..at].has(other) {
-        span.selects(found, other, @value_at(other, snapshot))
+        span.selects(SpecMap.of(found), other, @value_at(other, snapshot))
       } else {
         not found.has(other)
       }

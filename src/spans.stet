@@ -1,5 +1,5 @@
 // The keys that a total covers, as in `ledger["ann", *]`.
-import ./records { Key, Records, Value }
+import ./records { Key, Value }
 
 // A `star` stands for any one value.
 pub type Part = star | exactly(Value)
@@ -34,7 +34,7 @@ pub fn Span.fits(self, key: Key) -> Bool {
 }
 
 // Whether `found` has this record just if it exists and fits.
-pub spec fn Span.selects(self, found: Records, key: Key, value: Value) -> Bool {
+pub spec fn Span.selects(self, found: SpecMap<Key, Value>, key: Key, value: Value) -> Bool {
   if @covers(key) and value is not :absent { found.get(key) == value } else { not found.has(key) }
 }
 

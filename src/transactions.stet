@@ -115,7 +115,7 @@ pub spec fn Transaction.has_seen(self, before: Transaction, effect: Effect, stor
       value == before.sees(key, store) and @variables == before.variables + [value]
     }
     :read_total(total, span, value) | :touched_total(total, span, value) => {
-      @variables == before.variables + [value] and any found: Records {
+      @variables == before.variables + [value] and any found: SpecMap<Key, Value> {
         total.gives(found, value)
           and every key: Key { span.selects(found, key, before.sees(key, store)) }
       }
@@ -310,7 +310,7 @@ fn Transaction.add_up(edit self, total: Total, span: Span, store: Store) -> Valu
 }
 
 fn Transaction.records_in(self, span: Span, store: Store) -> Records {
-  claim every key: Key { span.selects(result, key, @sees(key, store)) }
+  claim every key: Key { span.selects(SpecMap.of(result), key, @sees(key, store)) }
 
   var found = store.records_in(span, @snapshot)
   for key, write in @writes {
