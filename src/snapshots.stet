@@ -1,5 +1,5 @@
 // Snapshot isolation in memory: every version of each record, and the rule for who may commit.
-import ./key_index { KeyIndex }
+import ./key_index { KeyIndex, Written }
 import ./records { Change, Key, Records, Value }
 import ./span_touches { SpanTouches }
 import ./spans { Shapes, Span }
@@ -60,7 +60,8 @@ pub type Store {
   claim every key: Key {
     every since: Time {
       every until: Time {
-        if until >= @now and @is_record_written(key, since) {
+        if (until >= @now and @is_record_written(key, since))
+            or (since <= until and @value_at(key, since) != @value_at(key, until)) {
           @index.lists_write(key, since, until)
         }
       }
@@ -110,6 +111,19 @@ pub fn Store.records_in(self, span: Span, snapshot: Time) -> Records {
   }
 
   found
+}
+
+// The writes and touches of the span's records by which two snapshots may differ.
+pub fn Store.writes_in(self, span: Span, earlier: Time, later: Time) -> [Written] {
+  require @index.shapes.has(span) and earlier <= later
+  claim every write in result { span.covers(write.key) }
+  claim every key: Key {
+    if span.covers(key) and @value_at(key, earlier) != @value_at(key, later) {
+      any write in result { write.key == key }
+    }
+  }
+
+  @index.writes_in(span, earlier, later)
 }
 
 // Whether a commit after that time has put or touched the record, or touched a span that it fits.

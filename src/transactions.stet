@@ -3,6 +3,8 @@ import ./expressions { Fault }
 import ./records { Change, Key, Records, Value }
 import ./snapshots { Store, Time, TouchedSpan, Writes }
 import ./spans { Span }
+import ./tally { Tally }
+import ./tally_cache { TallyCache }
 import ./templates { Action, Pattern, Template }
 import ./totals { Total }
 
@@ -173,8 +175,15 @@ pub fn Transaction.begin(store: Store, arguments: [Value]) -> Transaction {
 }
 
 // Takes the next step, or returns none if they've all been taken.
-pub fn Transaction.step(edit self, template: Template, store: Store) -> Effect? fails Stop {
+pub fn Transaction.step(
+  edit self,
+  template: Template,
+  store: Store,
+  edit cache: TallyCache,
+) -> Effect? fails Stop {
   proved require @follows(template)
+  proved require cache.agrees_with(store) and @snapshot <= store.now
+  claim cache.agrees_with(store)
   claim @snapshot == old @snapshot
   claim if succeeds { @follows(template) }
   claim if succeeds and result is none {
@@ -186,14 +195,20 @@ pub fn Transaction.step(edit self, template: Template, store: Store) -> Effect? 
   }
 
   step = try template.steps.get(@steps_taken)
-  effect = @perform(step.action, store) catch fault { fail Stop.fault(step.line, fault.message) }
+  effect = @perform(step.action, store, edit cache) catch fault {
+    fail Stop.fault(step.line, fault.message)
+  }
+
   if effect is none { fail Stop.unmet_requirement(step.line) }
   @steps_taken += 1
   effect
 }
 
 // Returns none for a requirement that isn't met.
-fn Transaction.perform(edit self, action: Action, store: Store) -> Effect? fails Fault {
+fn Transaction.perform(edit self, action: Action, store: Store, edit cache: TallyCache) -> Effect?
+    fails Fault {
+  proved require cache.agrees_with(store) and @snapshot <= store.now
+  claim cache.agrees_with(store)
   claim @snapshot == old @snapshot and @steps_taken == old @steps_taken
   claim (old @variables).is_prefix_of(@variables)
   claim every key: Key {
@@ -240,12 +255,12 @@ fn Transaction.perform(edit self, action: Action, store: Store) -> Effect? fails
   match action {
     :read(pattern) if pattern.total is some(total) => {
       span = @span(pattern)
-      :read_total(total, span, @add_up(total, span, store))
+      :read_total(total, span, @add_up(total, span, store, edit cache))
     }
     :touch(pattern) if pattern.total is some(total) => {
       span = @span(pattern)
       @touched_spans.push(TouchedSpan { span, writes_before: @writes.size })
-      :touched_total(total, span, @add_up(total, span, store))
+      :touched_total(total, span, @add_up(total, span, store, edit cache))
     }
     :read(pattern) => {
       key = @key(pattern)
@@ -302,17 +317,71 @@ fn Transaction.read(edit self, key: Key, store: Store) -> Value {
 }
 
 // Works out a total into the next variable.
-fn Transaction.add_up(edit self, total: Total, span: Span, store: Store) -> Value fails Fault {
-  value = total.of(@records_in(span, store))
+fn Transaction.add_up(
+  edit self,
+  total: Total,
+  span: Span,
+  store: Store,
+  edit cache: TallyCache,
+) -> Value fails Fault {
+  proved require cache.agrees_with(store) and @snapshot <= store.now
+  claim cache.agrees_with(store)
+
+  value = if @tally(total, span, store, edit cache) is some(tally) and tally.is_settled() {
+    tally.value()
+  } else {
+    total.of(@records_in(total, span, store, edit cache))
+  }
+
   @read_spans.push(span)
   @variables.push(value)
   value
 }
 
-fn Transaction.records_in(self, span: Span, store: Store) -> Records {
+fn Transaction.tally(
+  self,
+  total: Total,
+  span: Span,
+  store: Store,
+  edit cache: TallyCache,
+) -> Tally? {
+  proved require cache.agrees_with(store) and @snapshot <= store.now
+  claim cache.agrees_with(store)
+  claim if result is some(tally) {
+    tally.total == total and every key: Key { span.selects(tally.found, key, @sees(key, store)) }
+  }
+
+  var tally = try cache.find(total, span, @snapshot, store)
+  for key, write in @writes {
+    invariant tally.total == total
+    invariant every other: Key {
+      span.selects(
+        tally.found,
+        other,
+        if _rest.has(other) { store.value_at(other, @snapshot) } else { @sees(other, store) },
+      )
+    }
+
+    if write is :put(value) and span.fits(key) {
+      tally.change(key, store.value_at(key, @snapshot), value)
+    }
+  }
+
+  tally
+}
+
+fn Transaction.records_in(
+  self,
+  total: Total,
+  span: Span,
+  store: Store,
+  edit cache: TallyCache,
+) -> Records {
+  proved require cache.agrees_with(store) and @snapshot <= store.now
+  claim cache.agrees_with(store)
   claim every key: Key { span.selects(SpecMap.of(result), key, @sees(key, store)) }
 
-  var found = store.records_in(span, @snapshot)
+  var found = cache.read_all(total, span, @snapshot, store)
   for key, write in @writes {
     if write is :put(value) and span.fits(key) { records.apply(edit found, Change { key, value }) }
   }

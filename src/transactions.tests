@@ -18,18 +18,20 @@ fn template_of(body: Str) -> Template {
 fn finished(body: Str) -> Transaction {
   store = new_store()
   template = template_of(body)
-  var transaction = Transaction.begin(store, [:number(1)])
-  while transaction.step(template, store) is not none {}
+  var transaction = Transaction.begin(store, [:number(1)]), cache = TallyCache()
+  while transaction.step(template, store, edit cache) is not none {}
   transaction
 }
 
 test "a transaction doesn't see a commit that comes between its steps" {
-  var store = new_store(), transaction = Transaction.begin(store, [:number(1)])
+  var store = new_store()
+  var transaction = Transaction.begin(store, [:number(1)])
+  var cache = TallyCache()
   template = template_of("read a = t[k]; read b = t[k]")
-  expect transaction.step(template, store) == :read(key_of(1), :number(10))
+  expect transaction.step(template, store, edit cache) == :read(key_of(1), :number(10))
   expect store.commit(0, Map.of_pairs([(key_of(1), snapshots.Write.put(:number(11)))])) is none
-  expect transaction.step(template, store) == :read(key_of(1), :number(10))
-  expect transaction.step(template, store) is none
+  expect transaction.step(template, store, edit cache) == :read(key_of(1), :number(10))
+  expect transaction.step(template, store, edit cache) is none
 }
 
 test "it sees its own writes, which don't count as reads of the snapshot" {
