@@ -42,9 +42,9 @@ None.
   has either run completely or not at all.
 - An old `head` isn't damage. If that file alone is put back, and its log is still there, the store
   goes back to that time without a warning, and the next save drops the later commits.
-- A store counts as replaced if its name leads to another folder or to none, or if its `head` or the
-  committed part of its log has changed. Copying the same bytes over them doesn't stop a save. Only
-  `run` and `load` look. `dump` and `compare` save nothing, and answer for the store as they read it.
+- A store counts as replaced if its name leads to another folder or to none, or if its `head`, its
+  log's size or the log's committed part has changed. Copying the same bytes over them doesn't stop
+  a save. `dump` and `compare` save nothing, and answer for the store as they read it.
 - A new log gets the mode, group and ACL of the one before it, and a store's first log those of
   `head`, which follows the umask when it's made. If whoever saves can't give it that group, it gets
   narrower permissions. Unless that's root, the files that a save makes become theirs.

@@ -47,6 +47,7 @@ pub type Storage {
   folder: io.Folder,
   lock: io.Lock,
   head: Head,
+  log_size: Int?,  // This includes any part that isn't committed.
   logged_changes: Int,
 }
 
@@ -86,6 +87,7 @@ pub fn open_or_create(path: Path) -> Storage {
 
 fn recover(path: Path, take folder: io.Folder, take lock: io.Lock) -> Storage {
   head = read_head(folder)
+  log_size = folder.stat(head.log_name())?.size
   log = read_log(folder, head)
   var current = Records(), logged_changes = 0, at = 0
   while at < log.size {
@@ -96,7 +98,7 @@ fn recover(path: Path, take folder: io.Folder, take lock: io.Lock) -> Storage {
     logged_changes += max(entry.changes.size, 1)
   }
 
-  Storage { records: Frozen.of(current), path, folder, lock, head, logged_changes }
+  Storage { records: Frozen.of(current), path, folder, lock, head, log_size, logged_changes }
 }
 
 // Saves all of the changes or none. It uses up the store, since after a failure only the files can
@@ -121,7 +123,7 @@ pub fn Storage.save(take self, changes: [Change]) {
   var current = (take @records).into_owned()
   records.apply_all(edit current, changes)
 
-  if is_replaced(@path, @folder, @head) { fail Problem.replaced(@folder.name) }
+  if is_replaced(@path, @folder, @head, @log_size) { fail Problem.replaced(@folder.name) }
 
   log = file_details.metadata_in(@folder, @head.log_name())
   is_shared = log is some(found) and found.links > 1
@@ -144,16 +146,15 @@ pub fn Storage.save(take self, changes: [Change]) {
   remove_earlier_logs(@folder, head) catch _ {}
 }
 
-// Whether the path now leads to another folder, or the files no longer hold what the head
-// committed. The lock doesn't keep out a restore, and one can leave the sizes and times as they
-// were.
-fn is_replaced(path: Path, folder: io.Folder, head: Head) -> Bool {
+// Whether the path now leads to another folder, or the head or the log isn't as it was read. The
+// lock doesn't keep out a restore, and one can leave the sizes and times as they were.
+fn is_replaced(path: Path, folder: io.Folder, head: Head, log_size: Int?) -> Bool {
   named = io.stat(path) else return true
   opened = folder.stat() else return true
   if not named.is_same_file(opened) { return true }
   latest = read_head(folder) catch Problem(_) { return true }
   _ = read_log(folder, head) catch Problem(_) { return true }
-  latest != head
+  latest != head or folder.stat(head.log_name())?.size != log_size
 }
 
 // From the start, a new log is no more open than the current one, whose permissions it gets. A

@@ -132,7 +132,8 @@ test "a save is refused, and changes no file, just if its store is no longer the
   make_store("db", shared + [ours].filter_map(save => save))
   make_store("backup", shared + [theirs].filter_map(save => save))
   opened = open("db")
-  before = files_in("db")
+  in_use: List<Text> = ["head", opened.head.log_name()]
+  before = files_in("db").filter(file => in_use.has(file.0))
   var expected = copy opened.records.value
   restore.put_back("backup", "db")
   (restored, moved) = (files_in("db"), files_in("moved"))
@@ -140,13 +141,24 @@ test "a save is refused, and changes no file, just if its store is no longer the
   changes = Saving { compacts, cut_after: none }.changes(9)
   var refusal = ""
   opened.save(changes) catch Problem(problem) { refusal = problem.text() }
-  if restore is :folder_moved | :folder_removed or not before.all(file => restored.has(file)) {
+  has_changed = restored.filter(file => in_use.has(file.0)) != before
+  if has_changed or restore is :folder_moved | :folder_removed {
     expect refusal == "db was replaced after this command read it, so nothing was saved"
     expect files_in("db") == restored and files_in("moved") == moved
   } else {
     records.apply_all(edit expected, changes)
     expect refusal == "" and read("db").value == expected
   }
+}
+
+test "a newer backup's log isn't cut short while its head is still to be copied" {
+  make_store("db", [(0, false)])
+  make_store("backup", [(0, false), (0, false)])
+  opened = open("db")
+  Restore.logs_only.put_back("backup", "db")
+  expect opened.save([mark(2)]) fails Problem.replaced("db")
+  Restore.head_only.put_back("backup", "db")
+  expect files_in("db") == files_in("backup")
 }
 
 test "a store that has gone since it was read isn't made again" {
