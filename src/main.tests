@@ -8,21 +8,33 @@ import server/scenarios {
 }
 import sim
 import unix
-import ./helpers { bank }
+import ./helpers
+
+// What a test begins with: the records in its store, one to a line, and its files, by name.
+data Setup { records: Text, files: List<(Text, Text)> = [] }
+
+// Runs a test's commands on a machine that has the setup's files, and its records in the store db.
+fn with_store(setup: Setup, scene: fn()) {
+  scenarios.run(main, autostart: false, files: [("start.records", setup.records)], () => {
+    for (name, text) in setup.files { write_file(name, text) }
+    stdout = "Loaded {setup.records.count("\n")} records.\n"
+    expect run_command("load db start.records") == CommandResult { stdout }
+    scene()
+  })
+}
 
 const bank_sessions: Str = embed "../examples/bank.sessions"
 const accounts = "checking[\"ann\"] = 70\nsavings[\"ann\"] = 80\n"
 
-// Runs a test's commands on a machine whose store, db, has Ann's accounts.
-fn with_store(scene: fn()) {
-  scenarios.run(main, autostart: false, files: [("accounts", accounts)], () => {
-    write_file("bank", bank)
-    write_file("race", bank_sessions)
-    write_file("more", "checking[\"bob\"] = 5\nsavings[\"ann\"] = none\n")
-    write_file("churn", List.filled_by(200, n => "counter[] = {n}\n").join(""))
-    expect run_command("load db accounts") == CommandResult { stdout: "Loaded 2 records.\n" }
-    scene()
-  })
+const bank = Setup {
+  records: accounts,
+  files: [
+    ("accounts", accounts),
+    ("bank", helpers.bank),
+    ("race", bank_sessions),
+    ("more", "checking[\"bob\"] = 5\nsavings[\"ann\"] = none\n"),
+    ("churn", List.filled_by(200, n => "counter[] = {n}\n").join("")),
+  ],
 }
 
 fn failure(exit_code: Int, message: Str) -> CommandResult {
@@ -42,7 +54,7 @@ const swaps = """
   """
 
 test "check shows the graph and each dangerous cycle, and exits with 1" with scenarios {
-  with_store(() => {
+  with_store(bank, () => {
     write_file("swaps", swaps)
     stdout = """
       Possible conflicts:
@@ -67,7 +79,7 @@ test "check shows the graph and each dangerous cycle, and exits with 1" with sce
 }
 
 test "check exits with 0 if the templates are safe, and with 2 for a mistake" with scenarios {
-  with_store(() => {
+  with_store(bank, () => {
     write_file("safe", "template look(k)\nread v = x[k]\nend\n")
     expect run_command("check safe") == CommandResult {
       stdout: "No two runs can conflict.\n\nNo dangerous cycles.\n\nNothing needs repair.\n",
@@ -78,7 +90,7 @@ test "check exits with 0 if the templates are safe, and with 2 for a mistake" wi
 }
 
 test "check shows that two runs which only touch a record can conflict" with scenarios {
-  with_store(() => {
+  with_store(bank, () => {
     write_file("hold", "template hold(k)\ntouch v = x[k]\nend\n")
     write_file("holds", "p begin hold(1)\nq run hold(1)\np commit\n")
     expect run_command("run db hold holds").stdout.contains("another session wrote x[1] first")
@@ -107,7 +119,7 @@ const two_cycles = """
   """
 
 test "each added write is printed with its own cycle" with scenarios {
-  with_store(() => {
+  with_store(bank, () => {
     write_file("two", two_cycles)
     (_, some(cycles)) = run_command("check two").stdout.cut_text("Dangerous cycles:\n") else {
       panic("there are cycles")
@@ -137,7 +149,7 @@ test "each added write is printed with its own cycle" with scenarios {
 }
 
 test "repair changes only the chosen reads, and nothing the second time" with scenarios {
-  with_store(() => {
+  with_store(bank, () => {
     repaired = swaps.replace(
       "  read v = y[k]",
       "  # Was a read. This breaks the cycle C1: left -> right -> left\n  touch v = y[k]",
@@ -154,7 +166,7 @@ test "repair changes only the chosen reads, and nothing the second time" with sc
 }
 
 test "load adds, replaces and removes records" with scenarios {
-  with_store(() => {
+  with_store(bank, () => {
     expect run_command("dump db") == CommandResult { stdout: accounts }
     expect run_command("load db more").exit_code == 0
     expect run_command("dump db").stdout == "checking[\"ann\"] = 70\nchecking[\"bob\"] = 5\n"
@@ -162,7 +174,7 @@ test "load adds, replaces and removes records" with scenarios {
 }
 
 test "a file with a mistake loads nothing" with scenarios {
-  with_store(() => {
+  with_store(bank, () => {
     write_file("bad", "a[1] = 1\na[2] 2\n")
     expect run_command("load db bad") == failure(2, "bad:2:6: expected `=`")
     expect run_command("dump db").stdout == accounts
@@ -170,18 +182,18 @@ test "a file with a mistake loads nothing" with scenarios {
 }
 
 test "a file whose lines end with a bare CR isn't taken for one long comment" with scenarios {
-  with_store(() => {
+  with_store(bank, () => {
     problem = "a line has to end with LF or CR LF"
     write_file("old_records", "a[1] = 1  # the first\ra[2] = 2\r")
     expect run_command("load db old_records") == failure(2, "old_records:1:22: {problem}")
     expect run_command("dump db").stdout == accounts
-    write_file("old_bank", bank.replace("\n", "\r"))
+    write_file("old_bank", helpers.bank.replace("\n", "\r"))
     expect run_command("check old_bank") == failure(2, "old_bank:1:59: {problem}")
   })
 }
 
 test "a missing store, or a folder of other files, isn't taken for an empty store" with scenarios {
-  with_store(() => {
+  with_store(bank, () => {
     expect run_command("dump other") == failure(3, "other: no such file or folder")
     remove_file("db/head")
     expect run_command("dump db") == failure(3, "db isn't a store")
@@ -190,7 +202,7 @@ test "a missing store, or a folder of other files, isn't taken for an empty stor
 }
 
 test "a log that's mostly out of date is replaced by a short one" with scenarios {
-  with_store(() => {
+  with_store(bank, () => {
     expect run_command("load db churn").exit_code == 0
     expect read_file_bytes("db/log-1") is none
     expect read_file_bytes("db/log-2") is some(log) and log.size < 200
@@ -200,7 +212,7 @@ test "a log that's mostly out of date is replaced by a short one" with scenarios
 }
 
 test "a transcript that's kept in the store's folder isn't taken for an old log" with scenarios {
-  with_store(() => {
+  with_store(bank, () => {
     write_file("db/log-20270107", "what today's run printed")
     expect run_command("run db bank race").exit_code == 0
     expect read_file("db/log-20270107") == "what today's run printed"
@@ -208,7 +220,7 @@ test "a transcript that's kept in the store's folder isn't taken for an old log"
 }
 
 test "a save removes the earlier logs that a crash left, and nothing else" with scenarios {
-  with_store(() => {
+  with_store(bank, () => {
     for _ in 0..2 { expect run_command("load db churn").exit_code == 0 }
     others = ["0", "00", "01", "+1", "-1", "1.txt", "5", ""].map(suffix => "db/log-{suffix}")
     for file in others + ["db/1", "db/log-1", "db/log-2"] { write_file(file, "left over") }
@@ -219,7 +231,7 @@ test "a save removes the earlier logs that a crash left, and nothing else" with 
 }
 
 test "runs that change nothing don't grow the log for ever" with scenarios {
-  with_store(() => {
+  with_store(bank, () => {
     write_file("look", "p run statement(\"ann\")\n")
     for _ in 0..110 { expect run_command("run db bank look").exit_code == 0 }
     expect read_file_bytes("db/log-1") is none
@@ -228,7 +240,7 @@ test "runs that change nothing don't grow the log for ever" with scenarios {
 }
 
 test "a run that fails has saved nothing, unless it says that it may have" with scenarios {
-  with_store(() => {
+  with_store(bank, () => {
     write_file("pay", "p run deposit(\"ann\", 1)\n")
     passes = each(0..12)
     scenarios.main_host().edit_disk(disk => disk.failing_changes = [passes])
@@ -246,7 +258,7 @@ test "a run that fails has saved nothing, unless it says that it may have" with 
 }
 
 test "a change to any byte of a store, or a cut anywhere in it, is refused" with scenarios {
-  with_store(() => {
+  with_store(bank, () => {
     expect run_command("load db more").exit_code == 0
     for file in ["db/head", "db/log-1"] {
       saved = read_file_bytes(file) else panic("the store has this file")
@@ -264,7 +276,7 @@ test "a change to any byte of a store, or a cut anywhere in it, is refused" with
 }
 
 test "a store whose log is missing, or is another store's, is refused" with scenarios {
-  with_store(() => {
+  with_store(bank, () => {
     write_file("others", accounts.replace("70", "71"))
     expect run_command("load other others").exit_code == 0
     write_file("db/log-1", read_file_bytes("other/log-1") else panic("the store has a log"))
@@ -280,7 +292,7 @@ test "a store that the first release saved can still be read and added to" with 
   log = "8163eca302949179a0c13d150182b7c318fc416162c1766b01c1d8f34178c1766b2482b7c318fc416260c1d8f3"
     + "42c3a982b7c318fc416361c13d15008163eca102949179a0c02ee782b7c318fc416260"
 
-  with_store(() => {
+  with_store(bank, () => {
     write_file("db/head", codec.from_hex(head) else panic("it's hex"))
     write_file("db/log-1", codec.from_hex(log) else panic("it's hex"))
     expect run_command("load db accounts").exit_code == 0
@@ -340,7 +352,7 @@ const repaired_race = """
   """
 
 test "compare shows the sessions with and without the repairs, and saves neither" with scenarios {
-  with_store(() => {
+  with_store(bank, () => {
     stdout = "== Without the repairs ==\nSessions:\n{unrepaired_race}\n"
       + "== With the repairs ==\n{repaired_race}"
     expect run_command("compare db bank race") == CommandResult { stdout }
@@ -349,14 +361,14 @@ test "compare shows the sessions with and without the repairs, and saves neither
 }
 
 test "run saves what the repaired templates commit" with scenarios {
-  with_store(() => {
+  with_store(bank, () => {
     expect run_command("run db bank race") == CommandResult { stdout: repaired_race }
     expect run_command("dump db").stdout == accounts.replace("70", "-30")
   })
 }
 
 test "run --unrepaired saves an anomaly, and exits with 1" with scenarios {
-  with_store(() => {
+  with_store(bank, () => {
     expect run_command("run db bank race --unrepaired")
       == CommandResult { exit_code: 1, stdout: "Sessions:\n{unrepaired_race}" }
     expect run_command("dump db").stdout == accounts.replace("70", "-30").replace("80", "-20")
@@ -364,7 +376,7 @@ test "run --unrepaired saves an anomaly, and exits with 1" with scenarios {
 }
 
 test "a touch is printed with what it saw, and neither makes nor changes a record" with scenarios {
-  with_store(() => {
+  with_store(bank, () => {
     write_file(
       "peek",
       """
@@ -402,14 +414,14 @@ test "a touch is printed with what it saw, and neither makes nor changes a recor
 }
 
 test "with --retry, the loser runs again and finds too little money" with scenarios {
-  with_store(() => {
+  with_store(bank, () => {
     result = run_command("{each("run", "compare")} db bank race --retry")
     expect result.stdout.contains("right  rolled back: the requirement on line 14 isn't met\n")
   })
 }
 
 test "a fault rolls back only its own session, and a mistake in the file runs none" with scenarios {
-  with_store(() => {
+  with_store(bank, () => {
     write_file("fault", "p run deposit(\"eve\", 1)\nq run deposit(\"ann\", 1)\n")
     write_file("typo", "p run deposit(\"ann\", 1)\nq commit\n")
     expect run_command("run db bank fault").stdout
@@ -428,7 +440,7 @@ table Writing | arguments: Str {
 
 test "whatever fails, a command saves all of its changes or none" with scenarios {
   command = each(Writing.all)
-  with_store(() => check_all_or_nothing(command.arguments, reads: ["dump db"]))
+  with_store(bank, () => check_all_or_nothing(command.arguments, reads: ["dump db"]))
 }
 
 // Prepares a command that marks two records with its number.
@@ -446,7 +458,7 @@ fn marking_command(kind: Writing, number: Int) -> Text {
 test "a reported commit outlasts the failures of the commands before and after it" with scenarios {
   set_time_limit(120s)
   kinds = [each(Writing.all), each(Writing.all), Writing.compact]
-  with_store(() => {
+  with_store(bank, () => {
     write_file("marker", "template mark(n)\nwrite first[n] = true\nwrite second[n] = true\nend\n")
     commands = List.filled_by(kinds.size, number => marking_command(kinds[number], number))
     results = simulate(() => commands.map(command => run_command(command)))
@@ -465,7 +477,7 @@ test "a reported commit outlasts the failures of the commands before and after i
 fn lose_all_that_is_unsynced() { scenarios.main_host().edit_disk(disk => disk.restart(0)) }
 
 test "after the disk fails a save, what dump shows outlasts a power cut" with scenarios {
-  with_store(() => {
+  with_store(bank, () => {
     passes = each(0..12)
     scenarios.main_host().edit_disk(disk => disk.failing_changes = [passes])
     _ = run_command("load db more")
@@ -480,7 +492,7 @@ test "however a save is stopped, what the next command sees outlasts a power cut
   set_time_limit(120s)
   saving = each(Writing.all).arguments
   looking = each("dump db", "compare db bank look", "run db bank look")
-  with_store(() => {
+  with_store(bank, () => {
     write_file("look", "p run statement(\"ann\")\n")
     simulate(except: [:power_loss], () => { _ = run_command(saving) })
     shown = run_command(looking)
@@ -491,7 +503,7 @@ test "however a save is stopped, what the next command sees outlasts a power cut
 }
 
 test "a store that can't be synced can still be dumped, with a warning" with scenarios {
-  with_store(() => {
+  with_store(bank, () => {
     scenarios.main_host().edit_disk(disk => disk.failing_syncs = 1)
     warning =
       `unskew: a power cut could still undo the latest save: "db": the system reported an error`
@@ -500,14 +512,14 @@ test "a store that can't be synced can still be dumped, with a warning" with sce
 }
 
 test "a store can be dumped from a disk that doesn't sync folders" with scenarios {
-  with_store(() => {
+  with_store(bank, () => {
     scenarios.main_host().edit_disk(disk => disk.can_sync_folders = false)
     expect run_command("dump db") == CommandResult { stdout: accounts }
   })
 }
 
 test "whatever fails while a store is made, loading again makes it for good" with scenarios {
-  with_store(() => {
+  with_store(bank, () => {
     simulate(() => { _ = run_command("load new accounts") })
     expect run_command("load new accounts").exit_code == 0
     scenarios.power_loss()
@@ -518,11 +530,11 @@ test "whatever fails while a store is made, loading again makes it for good" wit
 test "two commands at once act as if one ran after the other" with scenarios {
   first = each(Writing.all).arguments
   second = each(Writing.all.map(command => command.arguments) + ["dump db"])
-  with_store(() => check_concurrent(first, second, reads: ["dump db"]))
+  with_store(bank, () => check_concurrent(first, second, reads: ["dump db"]))
 }
 
 test "a reader isn't upset by a compaction" with scenarios {
-  with_store(() => check_concurrent("dump db", "load db churn", reads: ["dump db"]))
+  with_store(bank, () => check_concurrent("dump db", "load db churn", reads: ["dump db"]))
 }
 
 // Does what the user would in a shell.
@@ -540,7 +552,7 @@ fn link_db_as_trial() {
 }
 
 test "saving in a hard-linked copy leaves the original as it was" with scenarios {
-  with_store(() => {
+  with_store(bank, () => {
     link_db_as_trial()
     write_file("bob", "checking[\"bob\"] = 500\n")
     expect run_command("load db bob").exit_code == 0
@@ -553,7 +565,7 @@ test "saving in a hard-linked copy leaves the original as it was" with scenarios
 
 test "a store and its hard-linked copy can be saved to at once" with scenarios {
   command = each(Writing.all).arguments
-  with_store(() => {
+  with_store(bank, () => {
     link_db_as_trial()
     write_file("cy", "checking[\"cy\"] = 1\n")
     check_concurrent(command, "load trial cy", reads: ["dump db", "dump trial"])
@@ -561,7 +573,7 @@ test "a store and its hard-linked copy can be saved to at once" with scenarios {
 }
 
 test "whatever fails, a save in a hard-linked store is all or nothing" with scenarios {
-  with_store(() => {
+  with_store(bank, () => {
     link_db_as_trial()
     check_all_or_nothing("load db more", reads: ["dump db", "dump trial"])
   })
@@ -577,7 +589,7 @@ fn put_back(files: [(Text, List<u8>)]) {
 }
 
 test "a run whose store is restored after it was read says so, and saves nothing" with scenarios {
-  with_store(() => {
+  with_store(bank, () => {
     backup = db_files()
     write_file("pay", "p run deposit(\"ann\", 1)\n")
     expect run_command("run db bank pay").exit_code == 0
@@ -626,7 +638,7 @@ fn set_db_permissions(mode: Int, group: Int? = none) {
 }
 
 test "private records stay private when the log is compacted" with scenarios {
-  with_store(() => {
+  with_store(bank, () => {
     set_db_permissions(0o600)
     for _ in 0..52 { expect run_command("load db accounts").exit_code == 0 }
     expect db_details().map(((name, file)) => "{name} {file.mode.to_radix(8, 3)}")
@@ -662,7 +674,7 @@ test "a save keeps the files' permissions, and none is more open even for a mome
   source = each(LogSource.all)
   (mode, umask, group) = (each(0o600, 0o640, 0o660), each(0, 0o077), 50)
   operation = each(1..=100)
-  with_store(() => {
+  with_store(bank, () => {
     command = source.prepare(mode, group)
     scenarios.main_host().edit_disk(disk => disk.default_umask = umask)
     (result, midway) =
@@ -680,14 +692,14 @@ test "a save keeps the files' permissions, and none is more open even for a mome
 }
 
 test "a reader that goes away ends the tool with 141" with scenarios {
-  with_store(() => {
+  with_store(bank, () => {
     process = start_command("dump db")
     process.close_output()
     expect process.wait_for_exit(1m) == 141
   })
 }
 
-const ledgers = """
+const ledger_records = """
   ledger["ann", 1] = 100
   ledger["ann", 2] = -30
   ledger["ann", 2, "note"] = "rent"
@@ -706,17 +718,10 @@ const book = """
 
   """
 
-// Runs a test's commands on a machine whose store, db, has two ledgers and a booking.
-fn with_ledgers(scene: fn()) {
-  scenarios.run(main, autostart: false, files: [("start.records", ledgers)], () => {
-    write_file("book.templates", book)
-    expect run_command("load db start.records") == CommandResult { stdout: "Loaded 6 records.\n" }
-    scene()
-  })
-}
+const ledgers = Setup { records: ledger_records, files: [("book.templates", book)] }
 
 test "a total is of the snapshot, with the session's own writes and removals" with scenarios {
-  with_ledgers(() => {
+  with_store(ledgers, () => {
     scripts = """
       template statement(who)
         read count = count ledger[who, *]
@@ -777,7 +782,7 @@ test "a total is of the snapshot, with the session's own writes and removals" wi
 
 test "two bookings that count one day clash once repaired, and another day's doesn't"
     with scenarios {
-  with_ledgers(() => {
+  with_store(ledgers, () => {
     calls = """
       bob begin book("lathe", 14, "bob")
       cy begin book("lathe", 14, "cy")
@@ -844,7 +849,7 @@ test "two bookings that count one day clash once repaired, and another day's doe
 }
 
 test "a touched total clashes with a write under it, whichever commits first" with scenarios {
-  with_ledgers(() => {
+  with_store(ledgers, () => {
     write_file("amended", "ledger[\"ann\", 1] = none\nledger[\"ann\", 3] = 5\n")
     expect run_command("load db amended").exit_code == 0
     scripts = """
@@ -907,7 +912,7 @@ test "a touched total clashes with a write under it, whichever commits first" wi
 
 test "a total is rolled back for an overflow, a wrong kind of value or none in its key"
     with scenarios {
-  with_ledgers(() => {
+  with_store(ledgers, () => {
     scripts = """
       template edge(second, third)
         write big[1] = 9223372036854775807
@@ -964,7 +969,7 @@ test "a total is rolled back for an overflow, a wrong kind of value or none in i
 }
 
 test "check shows a total by its key alone" with scenarios {
-  with_ledgers(() => {
+  with_store(ledgers, () => {
     stdout = """
       Possible conflicts:
         book  -> book  read-write, exposed  booked
@@ -985,7 +990,7 @@ test "check shows a total by its key alone" with scenarios {
 }
 
 test "repair touches a total only where it's needed" with scenarios {
-  with_ledgers(() => {
+  with_store(ledgers, () => {
     scripts = """
       template withdraw(who, n, amount)
         read left = sum ledger[who, *]
@@ -1029,7 +1034,7 @@ test "repair touches a total only where it's needed" with scenarios {
 }
 
 test "a star in a write is a mistake" with scenarios {
-  with_ledgers(() => {
+  with_store(ledgers, () => {
     scripts = """
       template clear(who)
         read n = count ledger[who, *]
@@ -1065,20 +1070,13 @@ const shop_records: Str = embed "../examples/shop.records"
 const shop_templates: Str = embed "../examples/shop.templates"
 const shop_sessions: Str = embed "../examples/shop.sessions"
 
-// Runs a test's commands on a machine whose store, db, has the shop's records and a ledger.
-fn with_shop(scene: fn()) {
-  start = shop_records + "limit[\"ann\"] = 100\nlimit[\"bob\"] = 100\nledger[\"ann\", 1] = 40\n"
-  scenarios.run(main, autostart: false, () => {
-    write_file("start.records", start)
-    write_file("shop.templates", shop_templates)
-    write_file("day.sessions", shop_sessions)
-    expect run_command("load db start.records") == CommandResult { stdout: "Loaded 8 records.\n" }
-    scene()
-  })
+const shop = Setup {
+  records: shop_records + "limit[\"ann\"] = 100\nlimit[\"bob\"] = 100\nledger[\"ann\", 1] = 40\n",
+  files: [("shop.templates", shop_templates), ("day.sessions", shop_sessions)],
 }
 
 test "check --spare moves the repairs, and keeps the graph and the cycles" with scenarios {
-  with_shop(() => {
+  with_store(shop, () => {
     stdout = """
       Possible conflicts:
         set_price  -> set_price  write-write          price
@@ -1141,7 +1139,7 @@ test "check --spare moves the repairs, and keeps the graph and the cycles" with 
 }
 
 test "run --spare lets two sales overlap, and saves them" with scenarios {
-  with_shop(() => {
+  with_store(shop, () => {
     stdout = """
       Repairs:
         sell touches price[item] (line 9), to break C1: sell -> set_price -> set_vat -> sell
@@ -1215,7 +1213,7 @@ const limits = """
   """
 
 test "compare --spare leaves a total as it is" with scenarios {
-  with_shop(() => {
+  with_store(shop, () => {
     schedule = """
       r begin review("ann")
       a begin spend("ann", 2, 70)
@@ -1282,7 +1280,7 @@ test "compare --spare leaves a total as it is" with scenarios {
 }
 
 test "several tables can be spared, in any order, and their own touches stay" with scenarios {
-  with_shop(() => {
+  with_store(shop, () => {
     scripts = """
       template pay(who, amount)
         read c = checking[who]
@@ -1348,7 +1346,7 @@ test "several tables can be spared, in any order, and their own touches stay" wi
 }
 
 test "sparing tables that wouldn't have been touched changes nothing" with scenarios {
-  with_shop(() => {
+  with_store(shop, () => {
     stdout = """
       template set_price(item, p)
         # Was a read. This breaks the cycle C1: sell -> set_price -> set_vat -> sell
@@ -1386,7 +1384,7 @@ test "sparing tables that wouldn't have been touched changes nothing" with scena
 }
 
 test "sparing a table that no step uses is a mistake, and nothing is saved" with scenarios {
-  with_shop(() => {
+  with_store(shop, () => {
     before = run_command("dump db")
     command = each(
       "check shop.templates",
@@ -1404,14 +1402,14 @@ test "sparing a table that no step uses is a mistake, and nothing is saved" with
 }
 
 test "with --unrepaired, sparing a table does nothing" with scenarios {
-  with_store(() => {
+  with_store(bank, () => {
     expect run_command("run db bank race --unrepaired --spare checking")
       == CommandResult { exit_code: 1, stdout: "Sessions:\n{unrepaired_race}" }
   })
 }
 
 test "a table that can't be spared is touched all the same, with a warning" with scenarios {
-  with_ledgers(() => {
+  with_store(ledgers, () => {
     write_file(
       "both",
       `p begin book("saw", 1, "bob")` + "\n" + `q run book("saw", 1, "cy")` + "\np commit\n",
@@ -1468,25 +1466,21 @@ const cost_warning = `unskew: reprice touches config["cost"] (line 8) despite --
   + "since touching the dangerous reads of unspared tables won't do. "
   + "Touching some other read by hand might.\n"
 
-// Runs a test's commands on a machine whose store, db, has three sales and some stock.
-fn with_sales(scene: fn()) {
-  scenarios.run(main, autostart: false, files: [("start.records", sales_and_stock)], () => {
-    write_file("prices.templates", prices)
-    calls = """
-      a begin reprice("nut")
-      b begin reprice("bolt")
-      a commit
-      b commit
+const two_reprices = """
+  a begin reprice("nut")
+  b begin reprice("bolt")
+  a commit
+  b commit
 
-      """
-    write_file("prices.sessions", calls)
-    expect run_command("load db start.records") == CommandResult { stdout: "Loaded 6 records.\n" }
-    scene()
-  })
+  """
+
+const repricing = Setup {
+  records: sales_and_stock,
+  files: [("prices.templates", prices), ("prices.sessions", two_reprices)],
 }
 
 test "the warning of --spare allows that a touch by hand may do, as one does here" with scenarios {
-  with_sales(() => {
+  with_store(repricing, () => {
     stdout = """
       Possible conflicts:
         sell     -> sell     write-write          last
@@ -1523,7 +1517,7 @@ test "the warning of --spare allows that a touch by hand may do, as one does her
 }
 
 test "run gives that warning too, and saves what commits" with scenarios {
-  with_sales(() => {
+  with_store(repricing, () => {
     stdout = """
       Repairs:
         reprice touches config["cost"] (line 8), to break C1: sell -> reprice -> deliver -> sell
@@ -1591,7 +1585,7 @@ const sales = """
   """
 
 test "totals follow sales that overlap, are removed, aren't numbers or overflow" with scenarios {
-  with_sales(() => {
+  with_store(repricing, () => {
     expect run_command("run db prices.templates prices.sessions --spare config").exit_code == 0
     write_file("sales.templates", sales)
     numbers = """
