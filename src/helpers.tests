@@ -1,4 +1,7 @@
+import file_details
+import io
 import random
+import ./expressions { Fault }
 import ./records { Key, Records, Value }
 import ./spans { Part, Shapes, Span }
 import ./templates { Template }
@@ -141,4 +144,18 @@ pub fn shapes_of(all: [Span]) -> Shapes {
   var shapes = Shapes()
   for span in all { shapes.add(span.table_name, span.stars()) }
   shapes
+}
+
+// The value that a total gives, or else the message of its fault.
+pub fn in_words(take_total: fn() -> Value fails Fault) -> Text {
+  value = take_total() catch fault { return fault.message }
+  "{value}"
+}
+
+// As `rm -r to; cp -al from to` does.
+pub fn copy_by_links(from: Path, to: Path) {
+  io.remove_tree(to)
+  io.make_folders(to)
+  for name in io.list_names(from) { file_details.make_hard_link("{from}/{name}", "{to}/{name}") }
+  io.sync(to)
 }

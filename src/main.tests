@@ -8,7 +8,7 @@ import server/scenarios {
 }
 import sim
 import unix
-import ./helpers
+import ./helpers { copy_by_links }
 
 // What a test begins with: the records in its store, one to a line, and its files, by name.
 data Setup { records: Text, files: List<(Text, Text)> = [] }
@@ -542,18 +542,9 @@ fn on_machine<T: Owned>(work: fn() -> T fails io.Error) -> T {
   scenarios.main_host().run_function(() => work() catch error { panic("{error}") })
 }
 
-// As `cp -al db trial` does.
-fn link_db_as_trial() {
-  on_machine(() => {
-    io.make_folders("trial")
-    for name in io.list_names("db") { file_details.make_hard_link("db/{name}", "trial/{name}") }
-    io.sync("trial")
-  })
-}
-
 test "saving in a hard-linked copy leaves the original as it was" with scenarios {
   with_store(bank, () => {
-    link_db_as_trial()
+    on_machine(() => copy_by_links("db", "trial"))
     write_file("bob", "checking[\"bob\"] = 500\n")
     expect run_command("load db bob").exit_code == 0
     expect run_command("run trial bank race") == CommandResult { stdout: repaired_race }
@@ -566,7 +557,7 @@ test "saving in a hard-linked copy leaves the original as it was" with scenarios
 test "a store and its hard-linked copy can be saved to at once" with scenarios {
   command = each(Writing.all).arguments
   with_store(bank, () => {
-    link_db_as_trial()
+    on_machine(() => copy_by_links("db", "trial"))
     write_file("cy", "checking[\"cy\"] = 1\n")
     check_concurrent(command, "load trial cy", reads: ["dump db", "dump trial"])
   })
@@ -574,7 +565,7 @@ test "a store and its hard-linked copy can be saved to at once" with scenarios {
 
 test "whatever fails, a save in a hard-linked store is all or nothing" with scenarios {
   with_store(bank, () => {
-    link_db_as_trial()
+    on_machine(() => copy_by_links("db", "trial"))
     check_all_or_nothing("load db more", reads: ["dump db", "dump trial"])
   })
 }
@@ -651,7 +642,7 @@ type LogSource = current | compaction | hard_link | leftover | first
 
 // Gets db ready, with those permissions, and returns the command that saves.
 fn LogSource.prepare(self, mode: Int, group: Int) -> Text {
-  if self is :hard_link { link_db_as_trial() }
+  if self is :hard_link { on_machine(() => copy_by_links("db", "trial")) }
   if self is :first {
     on_machine(() => {
       io.remove_tree("db")

@@ -1,5 +1,5 @@
 import random
-import ./helpers { key_with, records_of, span_of, templates_of }
+import ./helpers { in_words, key_with, records_of, span_of, templates_of }
 import ./totals { Total }
 
 // t0 adds b to x[a] unless that would take it below 0, and t1 shows x[a] and x[b].
@@ -180,6 +180,5 @@ test "a total is what reading every fitting record gives, however many there are
 
 fn total_of(all: Records, total: Total, parts: Str) -> Text {
   span = span_of(parts.replace(",", ""))
-  value = total.of(all.filter((key, _) => span.fits(key))) catch fault { return fault.message }
-  "{value}"
+  in_words(() => total.of(all.filter((key, _) => span.fits(key))))
 }

@@ -5,21 +5,19 @@ type Slot = Int where 0 <= it < 3
 type Content = Int where 0 <= it < 3
 data Attempt { age: Slot, writes: List<(Slot, Content?)> }
 
-fn key_of(slot: Int) -> Key { Key { table_name: "t", parts: [:number(slot)] } }
-
 fn value_of(content: Int) -> Value {
   if content == 0 { :absent } else { :number(content) }
 }
 
 test "a store agrees with keeping a full copy after each commit" (attempts: List<Attempt>) {
-  var store = Store.new(Frozen.of(Map.of_pairs([(key_of(1), value_of(1))])))
+  var store = Store.new(Frozen.of(Map.of_pairs([(key_with([1]), value_of(1))])))
   var copies: List<List<Int>> = [[0, 1, 0]], written: List<List<Int>> = [[]]
   for attempt in attempts {
     snapshot = max(copies.size - 1 - attempt.age, 0)
     var writes = Writes(), next = copies[copies.size - 1]
     for (slot, content) in attempt.writes {
-      if writes.has(key_of(slot)) { continue }
-      writes[key_of(slot)] = if content is some(new) { :put(value_of(new)) } else { :touch }
+      if writes.has(key_with([slot])) { continue }
+      writes[key_with([slot])] = if content is some(new) { :put(value_of(new)) } else { :touch }
       if content is some(new) { next[slot] = new }
     }
 
@@ -34,14 +32,14 @@ test "a store agrees with keeping a full copy after each commit" (attempts: List
 
   for time, contents in copies {
     for slot, content in contents {
-      expect store.value_at(key_of(slot), time) == value_of(content)
+      expect store.value_at(key_with([slot]), time) == value_of(content)
     }
   }
 
   var changes = List<Change>()
   for slot, content in copies[copies.size - 1] {
     if content == copies[0][slot] { continue }
-    changes.push(Change { key: key_of(slot), value: value_of(content) })
+    changes.push(Change { key: key_with([slot]), value: value_of(content) })
   }
 
   expect store.changes() == changes
@@ -49,9 +47,10 @@ test "a store agrees with keeping a full copy after each commit" (attempts: List
 
 test "touching a missing record leaves it missing, and still stops a later writer" {
   var store = Store.new(Frozen.of(Records()))
-  expect store.commit(0, Map.of_pairs([(key_of(0), Write.touch)])) is none
-  expect store.commit(0, Map.of_pairs([(key_of(0), Write.put(:number(1)))])) == :record(key_of(0))
-  expect store.value_at(key_of(0), store.now) == :absent
+  expect store.commit(0, Map.of_pairs([(key_with([0]), Write.touch)])) is none
+  expect store.commit(0, Map.of_pairs([(key_with([0]), Write.put(:number(1)))]))
+    == :record(key_with([0]))
+  expect store.value_at(key_with([0]), store.now) == :absent
   expect store.changes() == []
 }
 

@@ -1,6 +1,6 @@
 // These tests put stores through what a user does to their files between commands.
-import file_details
 import system { FakeDisk }
+import ./helpers { copy_by_links }
 
 with Fs, Disk, FileInfo, FileControl = FakeDisk.new()
 
@@ -33,14 +33,6 @@ fn Saving.attempt(self, path: Path, number: Int) -> Bool {
   open_or_create(path).save(changes) catch _ { is_reported = false }
   Disk.restart(number)
   is_reported
-}
-
-// As `rm -r to; cp -al from to` does.
-fn copy_by_links(from: Path, to: Path) {
-  io.remove_tree(to)
-  io.make_folders(to)
-  for name in io.list_names(from) { file_details.make_hard_link("{from}/{name}", "{to}/{name}") }
-  io.sync(to)
 }
 
 type StoreNumber = Int where 0 <= it < 3

@@ -1,14 +1,7 @@
-import ./helpers { key_with, records_of }
+import ./helpers { in_words, key_with, records_of }
 
 fn Tally.answer(self) -> Text? {
-  if not @is_settled() { return none }
-  value = @value() catch fault { return fault.message }
-  "{value}"
-}
-
-fn plain_answer(total: Total, found: Records) -> Text {
-  value = total.of(found) catch fault { return fault.message }
-  "{value}"
+  if @is_settled() { in_words(() => @value()) } else { none }
 }
 
 // Few keys and numbers, so that they often meet.
@@ -24,7 +17,7 @@ test "a tally that has an answer agrees with its records, however they change" (
     tally.change(change.key, records.value_in(found, change.key), change.value)
     records.apply(edit found, change)
     if tally.answer() is some(answer) {
-      expect answer == plain_answer(total, found)
+      expect answer == in_words(() => total.of(found))
     } else {
       expect total is :min | :max
     }

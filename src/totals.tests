@@ -1,9 +1,8 @@
-import ./helpers { records_of }
+import ./helpers { in_words, records_of }
 
 fn total_of(total: Total, text: Str) -> Text {
   found = records_of(text)
-  value = total.of(found) catch fault { return fault.message }
-  "{value}"
+  in_words(() => total.of(found))
 }
 
 fn all_totals_of(text: Str) -> List<Text> { Total.all.map(total => total_of(total, text)) }

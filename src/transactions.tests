@@ -1,12 +1,10 @@
-import ./helpers
-
-fn key_of(slot: Int) -> Key { Key { table_name: "t", parts: [:number(slot)] } }
+import ./helpers { key_with, shapes_of, span_of }
 
 // t[1] is 10, and there are no other records.
 fn new_store() -> Store {
   Store.new(
-    Frozen.of(Map.of_pairs([(key_of(1), Value.number(10))])),
-    helpers.shapes_of([helpers.span_of("*"), helpers.span_of("1 *")]),
+    Frozen.of(Map.of_pairs([(key_with([1]), Value.number(10))])),
+    shapes_of([span_of("*"), span_of("1 *")]),
   )
 }
 
@@ -28,9 +26,9 @@ test "a transaction doesn't see a commit that comes between its steps" {
   var transaction = Transaction.begin(store, [:number(1)])
   var cache = TallyCache()
   template = template_of("read a = t[k]; read b = t[k]")
-  expect transaction.step(template, store, edit cache) == :read(key_of(1), :number(10))
-  expect store.commit(0, Map.of_pairs([(key_of(1), snapshots.Write.put(:number(11)))])) is none
-  expect transaction.step(template, store, edit cache) == :read(key_of(1), :number(10))
+  expect transaction.step(template, store, edit cache) == :read(key_with([1]), :number(10))
+  expect store.commit(0, Map.of_pairs([(key_with([1]), snapshots.Write.put(:number(11)))])) is none
+  expect transaction.step(template, store, edit cache) == :read(key_with([1]), :number(10))
   expect transaction.step(template, store, edit cache) is none
 }
 
@@ -43,13 +41,13 @@ test "it sees its own writes, which don't count as reads of the snapshot" {
 
 test "a touch reads as a read does, and never replaces a write" {
   expect finished("touch a = t[k]; show a").shown == [[:number(10)]]
-  expect finished("touch a = t[k]").writes.get(key_of(1)) == :touch
-  expect finished("write t[k] = 5; touch a = t[k]").writes.get(key_of(1)) == :put(:number(5))
-  expect finished("touch a = t[k]; write t[k] = 5").writes.get(key_of(1)) == :put(:number(5))
+  expect finished("touch a = t[k]").writes.get(key_with([1])) == :touch
+  expect finished("write t[k] = 5; touch a = t[k]").writes.get(key_with([1])) == :put(:number(5))
+  expect finished("touch a = t[k]; write t[k] = 5").writes.get(key_with([1])) == :put(:number(5))
 }
 
 test "a key can come from a record or a calculation" {
-  expect finished("read a = t[k]; let b = a + 1; write t[b] = 0").writes.keys() == [key_of(11)]
+  expect finished("read a = t[k]; let b = a + 1; write t[b] = 0").writes.keys() == [key_with([11])]
 }
 
 test "a write whose condition is false does nothing, and can't fail" {
@@ -79,7 +77,7 @@ test "a total has the snapshot's records, with the transaction's earlier writes 
 test "a touched total writes no record" {
   transaction = finished("touch n = count t[*]")
   expect transaction.writes.is_empty()
-  expect transaction.touched_spans.map(touch => touch.span) == [helpers.span_of("*")]
+  expect transaction.touched_spans.map(touch => touch.span) == [span_of("*")]
 }
 
 test "a total is stopped by none in its key, or by a value that isn't a number" {
