@@ -1530,6 +1530,8 @@ test "run gives that warning too, and saves what commits" with scenarios {
       """
     expect run_command("run db prices.templates prices.sessions --spare config")
       == CommandResult { stdout, stderr: cost_warning }
+    expect run_command("dump db").stdout
+      == sales_and_stock.replace("sale[0]", "config[\"price\", \"nut\"] = 8\nsale[0]")
   })
 }
 
@@ -1551,7 +1553,7 @@ test "the README's example of sparing prints what it says" with scenarios {
   })
 }
 
-const sales = """
+const sales_templates = """
   template sell(p)
     read n = count sale[*]
     write sale[n] = p
@@ -1575,11 +1577,21 @@ const sales = """
 
   """
 
-test "totals follow sales that overlap, are removed, aren't numbers or overflow" with scenarios {
-  with_store(repricing, () => {
-    expect run_command("run db prices.templates prices.sessions --spare config").exit_code == 0
-    write_file("sales.templates", sales)
-    numbers = """
+const cost = "config[\"cost\"] = 4\nconfig[\"price\", \"nut\"] = 8\n"
+const stock = "stock[\"bolt\"] = 10\nstock[\"nut\"] = 10\n"
+
+// These sales, by number and amount, between the records of other tables.
+fn sales_records(amounts: [(Int, Int)]) -> Text {
+  cost + amounts.map(((number, amount)) => "sale[{number}] = {amount}\n").join("") + stock
+}
+
+fn sales(amounts: [(Int, Int)]) -> Setup {
+  Setup { records: sales_records(amounts), files: [("sales.templates", sales_templates)] }
+}
+
+test "each overlapping session totals the sales of its own snapshot" with scenarios {
+  with_store(sales([(0, 3), (1, 9), (2, 9)]), () => {
+    calls = """
       old begin report()
       a begin sell(5)
       b begin sell(1)
@@ -1595,8 +1607,8 @@ test "totals follow sales that overlap, are removed, aren't numbers or overflow"
       mid commit
 
       """
-    write_file("numbers.sessions", numbers)
-    numbers_output = """
+    write_file("numbers.sessions", calls)
+    stdout = """
       Repairs:
         sell touches sale[*] (line 2), to break C1: sell -> sell -> sell
         amend touches sale[*] (line 19), to break C9: amend -> sell -> amend
@@ -1642,9 +1654,15 @@ test "totals follow sales that overlap, are removed, aren't numbers or overflow"
 
       """
     expect run_command("run db sales.templates numbers.sessions --retry")
-      == CommandResult { stdout: numbers_output }
+      == CommandResult { stdout }
+    expect run_command("dump db")
+      == CommandResult { stdout: sales_records([(0, 3), (1, 9), (2, 9), (3, 5), (4, 1)]) }
+  })
+}
 
-    removals = """
+test "totals follow sales that are changed or removed" with scenarios {
+  with_store(sales([(0, 3), (1, 9), (2, 9), (3, 5), (4, 1)]), () => {
+    calls = """
       r run report()
       old begin report()
       a run amend(1, none)
@@ -1654,8 +1672,8 @@ test "totals follow sales that overlap, are removed, aren't numbers or overflow"
       r run report()
 
       """
-    write_file("removals.sessions", removals)
-    removals_output = """
+    write_file("removals.sessions", calls)
+    stdout = """
       Repairs:
         sell touches sale[*] (line 2), to break C1: sell -> sell -> sell
         amend touches sale[*] (line 19), to break C9: amend -> sell -> amend
@@ -1706,10 +1724,25 @@ test "totals follow sales that overlap, are removed, aren't numbers or overflow"
       Same as one at a time: r, old, a, a.2, a.3, r.2
 
       """
-    expect run_command("run db sales.templates removals.sessions")
-      == CommandResult { stdout: removals_output }
+    expect run_command("run db sales.templates removals.sessions") == CommandResult { stdout }
+    expect run_command("dump db")
+      == CommandResult { stdout: sales_records([(0, 3), (2, 4), (4, 1)]) }
 
-    odd = """
+    // The removed sales are still in the log, which the next command reads.
+    write_file("later.sessions", "r run report()\n")
+    expect run_command("run db sales.templates later.sessions").stdout.contains("""
+        r  read count sale[*] = 3
+        r  read sum sale[*] = 8
+        r  read min sale[*] = 1
+        r  read max sale[*] = 4
+
+      """)
+  })
+}
+
+test "a sum is rolled back only while a sale is a text, or makes it overflow" with scenarios {
+  with_store(sales([(0, 3), (2, 4), (4, 1)]), () => {
+    calls = """
       r run report()
       a run put(7, "void")
       r run report()
@@ -1720,8 +1753,8 @@ test "totals follow sales that overlap, are removed, aren't numbers or overflow"
       a run amend(7, none)
 
       """
-    write_file("odd.sessions", odd)
-    odd_output = """
+    write_file("odd.sessions", calls)
+    stdout = """
       Repairs:
         sell touches sale[*] (line 2), to break C1: sell -> sell -> sell
         amend touches sale[*] (line 19), to break C9: amend -> sell -> amend
@@ -1765,20 +1798,8 @@ test "totals follow sales that overlap, are removed, aren't numbers or overflow"
       Same as one at a time: r, a, a.2, a.3, r.4, a.4
 
       """
-    expect run_command("run db sales.templates odd.sessions")
-      == CommandResult { stdout: odd_output }
-
-    stdout = """
-      config["cost"] = 4
-      config["price", "nut"] = 8
-      sale[0] = 3
-      sale[2] = 4
-      sale[4] = 1
-      sale[8] = -12
-      stock["bolt"] = 10
-      stock["nut"] = 10
-
-      """
-    expect run_command("dump db") == CommandResult { stdout }
+    expect run_command("run db sales.templates odd.sessions") == CommandResult { stdout }
+    expect run_command("dump db")
+      == CommandResult { stdout: sales_records([(0, 3), (2, 4), (4, 1), (8, -12)]) }
   })
 }
