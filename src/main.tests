@@ -1,14 +1,10 @@
 // These tests run the real main on a simulated machine.
 import codec
-import file_details
 import io
 import server/scenarios {
-  CommandResult, check_all_or_nothing, check_concurrent, read_file, read_file_bytes, remove_file,
-  run_command, start_command, write_file,
+  CommandResult, read_file, read_file_bytes, remove_file, run_command, start_command, write_file,
 }
-import sim
-import unix
-import ./helpers { copy_by_links }
+import ./helpers
 
 // What a test begins with: the records in its store, one to a line, and its files, by name.
 pub data Setup { records: Text, files: List<(Text, Text)> = [] }
@@ -24,7 +20,7 @@ pub fn with_store(setup: Setup, scene: fn()) {
 }
 
 const bank_sessions: Str = embed "../examples/bank.sessions"
-const accounts = "checking[\"ann\"] = 70\nsavings[\"ann\"] = 80\n"
+pub const accounts = "checking[\"ann\"] = 70\nsavings[\"ann\"] = 80\n"
 
 pub const bank = Setup {
   records: accounts,
@@ -239,24 +235,6 @@ test "runs that change nothing don't grow the log for ever" with scenarios {
   })
 }
 
-test "a run that fails has saved nothing, unless it says that it may have" with scenarios {
-  with_store(bank, () => {
-    write_file("pay", "p run deposit(\"ann\", 1)\n")
-    passes = each(0..12)
-    scenarios.main_host().edit_disk(disk => disk.failing_changes = [passes])
-    result = run_command("run db bank pay")
-    scenarios.main_host().edit_disk(disk => disk.failing_changes = [])
-    after = run_command("dump db").stdout
-    paid = accounts.replace("70", "71")
-    if result.exit_code == 0 {
-      expect after == paid
-    } else {
-      expect result.exit_code == 3 and result.stdout == ""
-      expect after == accounts or (after == paid and result.stderr.contains("dump will show which"))
-    }
-  })
-}
-
 test "a change to any byte of a store, or a cut anywhere in it, is refused" with scenarios {
   with_store(bank, () => {
     expect run_command("load db more").exit_code == 0
@@ -331,7 +309,7 @@ pub const unrepaired_race = race_start + """
 
   """
 
-const repaired_race = """
+pub const repaired_race = """
   Repairs:
     withdraw_savings touches checking[customer] (line 12), to break C1: withdraw_checking -> withdraw_savings -> withdraw_checking
   Sessions:
@@ -432,254 +410,15 @@ test "a fault rolls back only its own session, and a mistake in the file runs no
 }
 
 // `churn` is long enough to have the log compacted.
-table Writing | arguments: Str {
-  load        | "load db more"
-  compact     | "load db churn"
-  run         | "run db bank race"
-}
-
-test "whatever fails, a command saves all of its changes or none" with scenarios {
-  command = each(Writing.all)
-  with_store(bank, () => check_all_or_nothing(command.arguments, reads: ["dump db"]))
-}
-
-// Prepares a command that marks two records with its number.
-fn marking_command(kind: Writing, number: Int) -> Text {
-  marks = "first[{number}] = true\nsecond[{number}] = true\n"
-  match kind {
-    :load => write_file("input{number}", marks)
-    :compact => write_file("input{number}", "counter[] = 0\n".repeat(200) + marks)
-    :run => write_file("input{number}", "p run mark({number})\n")
-  }
-
-  if kind is :run { "run db marker input{number}" } else { "load db input{number}" }
-}
-
-test "a reported commit outlasts the failures of the commands before and after it" with scenarios {
-  set_time_limit(120s)
-  kinds = [each(Writing.all), each(Writing.all), Writing.compact]
-  with_store(bank, () => {
-    write_file("marker", "template mark(n)\nwrite first[n] = true\nwrite second[n] = true\nend\n")
-    commands = List.filled_by(kinds.size, number => marking_command(kinds[number], number))
-    results = simulate(() => commands.map(command => run_command(command)))
-    scenarios.power_loss()
-    after = run_command("dump db")
-    expect after.exit_code == 0 and after.stdout.contains("checking[\"ann\"] = 70\n")
-    for number, result in results {
-      is_saved = after.stdout.contains("first[{number}]")
-      expect after.stdout.contains("second[{number}]") == is_saved
-      if result.exit_code == 0 or result.stdout != "" { expect is_saved }
-    }
-  })
-}
-
-// `scenarios.power_loss` may happen to keep it.
-fn lose_all_that_is_unsynced() { scenarios.main_host().edit_disk(disk => disk.restart(0)) }
-
-test "after the disk fails a save, what dump shows outlasts a power cut" with scenarios {
-  with_store(bank, () => {
-    passes = each(0..12)
-    scenarios.main_host().edit_disk(disk => disk.failing_changes = [passes])
-    _ = run_command("load db more")
-    scenarios.main_host().edit_disk(disk => disk.failing_changes = [])
-    shown = run_command("dump db")
-    lose_all_that_is_unsynced()
-    expect run_command("dump db") == shown
-  })
-}
-
-test "however a save is stopped, what the next command sees outlasts a power cut" with scenarios {
-  set_time_limit(120s)
-  saving = each(Writing.all).arguments
-  looking = each("dump db", "compare db bank look", "run db bank look")
-  with_store(bank, () => {
-    write_file("look", "p run statement(\"ann\")\n")
-    simulate(except: [:power_loss], () => { _ = run_command(saving) })
-    shown = run_command(looking)
-    expect shown.exit_code == 0
-    lose_all_that_is_unsynced()
-    expect run_command(looking) == shown
-  })
-}
-
-test "a store that can't be synced can still be dumped, with a warning" with scenarios {
-  with_store(bank, () => {
-    scenarios.main_host().edit_disk(disk => disk.failing_syncs = 1)
-    warning =
-      `unskew: a power cut could still undo the latest save: "db": the system reported an error`
-    expect run_command("dump db") == CommandResult { stdout: accounts, stderr: warning + "\n" }
-  })
-}
-
-test "a store can be dumped from a disk that doesn't sync folders" with scenarios {
-  with_store(bank, () => {
-    scenarios.main_host().edit_disk(disk => disk.can_sync_folders = false)
-    expect run_command("dump db") == CommandResult { stdout: accounts }
-  })
-}
-
-test "whatever fails while a store is made, loading again makes it for good" with scenarios {
-  with_store(bank, () => {
-    simulate(() => { _ = run_command("load new accounts") })
-    expect run_command("load new accounts").exit_code == 0
-    scenarios.power_loss()
-    expect run_command("dump new") == CommandResult { stdout: accounts }
-  })
-}
-
-test "two commands at once act as if one ran after the other" with scenarios {
-  first = each(Writing.all).arguments
-  second = each(Writing.all.map(command => command.arguments) + ["dump db"])
-  with_store(bank, () => check_concurrent(first, second, reads: ["dump db"]))
-}
-
-test "a reader isn't upset by a compaction" with scenarios {
-  with_store(bank, () => check_concurrent("dump db", "load db churn", reads: ["dump db"]))
+pub table Writing | arguments: Str {
+  load            | "load db more"
+  compact         | "load db churn"
+  run             | "run db bank race"
 }
 
 // Does what the user would in a shell.
-fn on_machine<T: Owned>(work: fn() -> T fails io.Error) -> T {
+pub fn on_machine<T: Owned>(work: fn() -> T fails io.Error) -> T {
   scenarios.main_host().run_function(() => work() catch error { panic("{error}") })
-}
-
-test "saving in a hard-linked copy leaves the original as it was" with scenarios {
-  with_store(bank, () => {
-    on_machine(() => copy_by_links("db", "trial"))
-    write_file("bob", "checking[\"bob\"] = 500\n")
-    expect run_command("load db bob").exit_code == 0
-    expect run_command("run trial bank race") == CommandResult { stdout: repaired_race }
-    stdout = "checking[\"ann\"] = 70\nchecking[\"bob\"] = 500\nsavings[\"ann\"] = 80\n"
-    expect run_command("dump db") == CommandResult { stdout }
-    expect run_command("dump trial") == CommandResult { stdout: accounts.replace("70", "-30") }
-  })
-}
-
-test "a store and its hard-linked copy can be saved to at once" with scenarios {
-  command = each(Writing.all).arguments
-  with_store(bank, () => {
-    on_machine(() => copy_by_links("db", "trial"))
-    write_file("cy", "checking[\"cy\"] = 1\n")
-    check_concurrent(command, "load trial cy", reads: ["dump db", "dump trial"])
-  })
-}
-
-test "whatever fails, a save in a hard-linked store is all or nothing" with scenarios {
-  with_store(bank, () => {
-    on_machine(() => copy_by_links("db", "trial"))
-    check_all_or_nothing("load db more", reads: ["dump db", "dump trial"])
-  })
-}
-
-// The head and the first log of db.
-fn db_files() -> List<(Text, List<u8>)> {
-  ["db/head", "db/log-1"].map(file => ("{file}", read_file_bytes(file) else panic("it's there")))
-}
-
-fn put_back(files: [(Text, List<u8>)]) {
-  for (file, contents) in files { write_file(file, contents) }
-}
-
-test "a run whose store is restored after it was read says so, and saves nothing" with scenarios {
-  with_store(bank, () => {
-    backup = db_files()
-    write_file("pay", "p run deposit(\"ann\", 1)\n")
-    expect run_command("run db bank pay").exit_code == 0
-    latest = db_files()
-
-    // The restore comes later each time, until it's after the whole store has been read.
-    var operation = 0
-    loop {
-      put_back(latest)
-      operation += 1
-      (result, restore) = sim.pause_at_file_operation(
-        operation,
-        1m,
-        () => run_command("run db bank race"),
-        _ => put_back(backup),
-      )
-
-      expect restore is not none
-      has_read_backup = result == CommandResult { stdout: repaired_race }
-      has_read_half_of_each = result == failure(3, "db/log-1 is damaged or missing")
-      if has_read_backup or has_read_half_of_each { continue }
-      expect result
-        == failure(3, "db was replaced after this command read it, so nothing was saved")
-      break
-    }
-
-    expect db_files() == backup
-    expect run_command("dump db") == CommandResult { stdout: accounts }
-  })
-}
-
-// Every file in db, even a hidden one.
-fn db_details() -> List<(Text, unix.Metadata)> {
-  on_machine(() => io.list_names("db").filter_map(name => {
-    (name, try file_details.metadata("db/{name}", follow: false))
-  }))
-}
-
-fn set_db_permissions(mode: Int, group: Int? = none) {
-  on_machine(
-    () => for name in io.list_names("db") {
-      file_details.chown("db/{name}", none, group)
-      file_details.chmod("db/{name}", mode)
-    }
-  )
-}
-
-test "private records stay private when the log is compacted" with scenarios {
-  with_store(bank, () => {
-    set_db_permissions(0o600)
-    for _ in 0..52 { expect run_command("load db accounts").exit_code == 0 }
-    expect db_details().map(((name, file)) => "{name} {file.mode.to_radix(8, 3)}")
-      == ["head 600", "log-2 600"]
-  })
-}
-
-// Each way in which a save comes by its log.
-type LogSource = current | compaction | hard_link | leftover | first
-
-// Gets db ready, with those permissions, and returns the command that saves.
-fn LogSource.prepare(self, mode: Int, group: Int) -> Text {
-  if self is :hard_link { on_machine(() => copy_by_links("db", "trial")) }
-  if self is :first {
-    on_machine(() => {
-      io.remove_tree("db")
-      _ = storage.open_or_create("db") catch storage.Problem(problem) { panic("{problem}") }
-    })
-  }
-
-  set_db_permissions(mode, group)
-
-  // Whoever has opened a public file can read what's put in it later, as they can by another name.
-  write_file("public", "left over")
-  if self is :leftover {
-    on_machine(() => file_details.make_hard_link("public", "db/log-2"))
-  }
-
-  if self is :compaction | :leftover { "load db churn" } else { "load db more" }
-}
-
-test "a save keeps the files' permissions, and none is more open even for a moment" with scenarios {
-  source = each(LogSource.all)
-  (mode, umask, group) = (each(0o600, 0o640, 0o660), each(0, 0o077), 50)
-  operation = each(1..=100)
-  with_store(bank, () => {
-    command = source.prepare(mode, group)
-    scenarios.main_host().edit_disk(disk => disk.default_umask = umask)
-    (result, midway) =
-      sim.pause_at_file_operation(operation, 1m, () => run_command(command), _ => db_details())
-    if operation == 100 { expect midway is none }
-    public = on_machine(() => file_details.metadata("public", follow: false))
-    for (_, file) in midway else [] {
-      allowed = if file.group == group { mode } else { 0o600 }
-      expect (file.mode | allowed) == allowed or file.inode == public?.inode
-    }
-
-    expect result.exit_code == 0 and read_file("public") == "left over"
-    expect db_details().map(((_, file)) => (file.mode, file.group)) == [(mode, group); 2]
-  })
 }
 
 test "a reader that goes away ends the tool with 141" with scenarios {
