@@ -157,7 +157,7 @@ test "a link is exposed just if real keys let both runs commit" {
   }
 }
 
-test "that holds with stars in the read, and in what each run touches" {
+test "a link among totals is exposed just if real keys let both runs commit" {
   plain: List<Term> = [:variable(0), :variable(1), :literal(:number(0))]
   starred = all_patterns(2, plain + [:star])
   (read, is_sure) = (each(starred), each(true, false))

@@ -159,7 +159,7 @@ fn check_repair(sketches: [Sketch], spared: [Text] = []) -> Repair {
 
 test "a repair is safe, needed and justified" (sketches: Sketches) { _ = check_repair(sketches) }
 
-test "that holds on many sets, of which some need no touch and some need several" {
+test "repairs are safe, needed and justified on many sets, which need from no touch to several" {
   set_time_limit(120s)
   keys = each(helpers.key_families)
   var rng = random.new(1)
@@ -199,7 +199,7 @@ test "a repair spares all that it can, and is still safe, needed and justified" 
   _ = check_sparing(sketches, spared.map(table_name => "{table_name.name}"))
 }
 
-test "that holds on many sets, in which sparing ends in each way that it can" {
+test "repairs spare all that they can on many sets, in which sparing ends in every way" {
   set_time_limit(120s)
   keys = each(helpers.key_families)
   var rng = random.new(2)

@@ -206,7 +206,7 @@ test "repaired templates always match a one-at-a-time order" (sketches: Sketches
   if sketches.size > 0 { _ = try_schedules(sketches, edit rng, 5) }
 }
 
-test "that holds on schedules that often go wrong without the repairs" {
+test "repaired templates match a one-at-a-time order where unrepaired ones often don't" {
   set_time_limit(120s)
   keys = each(helpers.key_families)
   var rng = random.new(1), anomalies = 0

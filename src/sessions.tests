@@ -77,7 +77,7 @@ test "a touched total clashes with whatever shares a key with it, whichever comm
   expect lost_on(other, "read n = count y[a, *]") == "nothing"
 }
 
-test "a touched total clashes with nothing else" {
+test "a touched total doesn't clash with what shares no key with it" {
   other = each(
     "write y[2, 1] = 1",
     "write y[1] = 1",

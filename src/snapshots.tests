@@ -105,7 +105,7 @@ test "a touched span clashes with whatever shares a key with it, whichever commi
   expect second_clashes_on("1 *", other) == "{span_of(other)}"
 }
 
-test "it clashes with nothing else" {
+test "a touched span doesn't clash with what shares no key with it" {
   other = each("2 1", "2 *", "1", "1 1 1")
   expect second_clashes_on(other, "1 *") == "nothing"
   expect second_clashes_on("1 *", other) == "nothing"

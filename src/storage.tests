@@ -64,7 +64,7 @@ test "however stores are linked, each has just what was saved to it" (steps: Lis
   check_stores_stay_apart(steps)
 }
 
-test "that holds when what a crash left behind is linked too" {
+test "linked stores stay apart when what a crash left behind is linked too" {
   crash = Saving { compacts: each(false, true), cut_after: each(0..most_disk_changes) }
   saving = Saving { compacts: each(false, true), cut_after: none }
   check_stores_stay_apart([

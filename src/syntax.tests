@@ -43,7 +43,7 @@ test "however its lines end, a file has every statement read or is refused" (
   check_lines(lines)
 }
 
-test "that holds for every two lines before a statement" {
+test "after any two lines, a statement is read or its file is refused" {
   first = (each(Content.all), each(Ending.all))
   second = (each(Content.all), each(Ending.all))
   check_lines([first, second, (:statement, :lf)])

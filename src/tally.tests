@@ -34,7 +34,7 @@ test "the least is known until the last record that has it goes, and again once 
   expect tally.answer() == "2"
 }
 
-test "it names the first value that isn't a number, or none once it may have forgotten that one" {
+test "a tally names the first value that isn't a number, or none once it may have forgotten it" {
   slots = List.filled_by(most_named + 1, slot => slot)
   found = Map.of(each(slots, slots.reversed()), slot => (key_with([slot]), Value.text("{slot}")))
   var tally = Tally.of(:sum, found)

@@ -32,7 +32,7 @@ test "a transaction doesn't see a commit that comes between its steps" {
   expect transaction.step(template, store, edit cache) is none
 }
 
-test "it sees its own writes, which don't count as reads of the snapshot" {
+test "a transaction sees its own writes, which don't count as reads of the snapshot" {
   transaction =
     finished("write t[k] = 5; write t[2] = none; read a = t[1]; read b = t[2]; show a, b")
   expect transaction.shown == [[:number(5), :absent]]

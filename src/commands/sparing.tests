@@ -451,7 +451,7 @@ test "the warning of --spare allows that a touch by hand may do, as one does her
   })
 }
 
-test "run gives that warning too, and saves what commits" with scenarios {
+test "run warns of a touch in a spared table, and saves what commits" with scenarios {
   with_store(repricing, () => {
     stdout = """
       Repairs:

@@ -1,6 +1,7 @@
 #!/bin/sh
-# Totals at size. Each of these takes seconds, and would take many minutes, or all of the memory, if
-# a total were slowed by records or calls that it has nothing to do with.
+# Totals that each cover a few records, in a large store or a long run. Each run takes seconds, and
+# would take many minutes, or all of the memory, if a total were slowed by records or calls that it
+# has nothing to do with.
 set -eu
 
 cat > scripts <<'END'
