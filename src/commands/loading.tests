@@ -29,3 +29,38 @@ test "a file whose lines end with a bare CR isn't taken for one long comment" wi
     expect run_command("check old_bank") == failure(2, "old_bank:1:59: {problem}")
   })
 }
+
+test "keys of every kind are loaded from lines with CR LF, and dumped in order" with scenarios {
+  with_store(bank, () => {
+    mixed = """
+      # Keys of every kind
+      k["b"] = "say \\"hi\\" # \\\\"
+
+      k[10] = 1  # replaced below
+      k[9, 1] = true
+      k[9] = false
+      k[-2] = 0
+      k[true] = 1
+      k[false] = 2
+      k[] = 3
+      gone[] = 4
+      k[10] = 5
+      gone[] = none
+
+      """
+    write_file("mixed.records", mixed.replace("\n", "\r\n"))
+    expect run_command("load new mixed.records") == CommandResult { stdout: "Loaded 11 records.\n" }
+    stdout = """
+      k[] = 3
+      k[false] = 2
+      k[true] = 1
+      k[-2] = 0
+      k[9] = false
+      k[9, 1] = true
+      k[10] = 5
+      k["b"] = "say \\"hi\\" # \\\\"
+
+      """
+    expect run_command("dump new") == CommandResult { stdout }
+  })
+}

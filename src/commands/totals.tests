@@ -580,3 +580,159 @@ test "a sum is rolled back only while a sale is a text, or makes it overflow" wi
       == CommandResult { stdout: sales_records([(0, 3), (2, 4), (4, 1), (8, -12)]) }
   })
 }
+
+// The sales from that number up to 39. They're enough for their totals to be kept as tallies.
+fn sales_from(first: Int) -> List<(Int, Int)> {
+  List.filled_by(40 - first, at => (first + at, first + at + 1))
+}
+
+test "totals of many sales follow a least, a greatest and texts that come and go" with scenarios {
+  with_store(sales([(0, 2)] + sales_from(1)), () => {
+    scripts = """
+      template put(id, v)
+        write sale[id] = v
+      end
+      template report()
+        read a = count sale[*]
+        read b = sum sale[*]
+        read c = min sale[*]
+        read d = max sale[*]
+      end
+
+      """
+    write_file("large.templates", scripts)
+    calls = """
+      old begin report()
+      a run put(40, 100)
+      r run report()
+      a run put(40, none)
+      a run put(0, none)
+      r run report()
+      a run put(1, none)
+      a run put(10, "late")
+      a run put(9, "void")
+      r run report()
+      a run put(9, 10)
+      r run report()
+      a run put(10, 11)
+      r run report()
+      old commit
+
+      """
+    write_file("large.sessions", calls)
+    stdout = """
+      Nothing needs repair.
+      Sessions:
+        old  begin report()
+        a    begin put(40, 100)
+        a    write sale[40] = 100
+        a    committed
+        r    begin report()
+        r    read count sale[*] = 41
+        r    read sum sale[*] = 921
+        r    read min sale[*] = 2
+        r    read max sale[*] = 100
+        r    committed
+        a.2  begin put(40, none)
+        a.2  write sale[40] = none
+        a.2  committed
+        a.3  begin put(0, none)
+        a.3  write sale[0] = none
+        a.3  committed
+        r.2  begin report()
+        r.2  read count sale[*] = 39
+        r.2  read sum sale[*] = 819
+        r.2  read min sale[*] = 2
+        r.2  read max sale[*] = 40
+        r.2  committed
+        a.4  begin put(1, none)
+        a.4  write sale[1] = none
+        a.4  committed
+        a.5  begin put(10, "late")
+        a.5  write sale[10] = "late"
+        a.5  committed
+        a.6  begin put(9, "void")
+        a.6  write sale[9] = "void"
+        a.6  committed
+        r.3  begin report()
+        r.3  read count sale[*] = 38
+        r.3  rolled back: line 6: expected a number, but got "void"
+        a.7  begin put(9, 10)
+        a.7  write sale[9] = 10
+        a.7  committed
+        r.4  begin report()
+        r.4  read count sale[*] = 38
+        r.4  rolled back: line 6: expected a number, but got "late"
+        a.8  begin put(10, 11)
+        a.8  write sale[10] = 11
+        a.8  committed
+        r.5  begin report()
+        r.5  read count sale[*] = 38
+        r.5  read sum sale[*] = 817
+        r.5  read min sale[*] = 3
+        r.5  read max sale[*] = 40
+        r.5  committed
+        old  read count sale[*] = 40
+        old  read sum sale[*] = 821
+        old  read min sale[*] = 2
+        old  read max sale[*] = 40
+        old  committed
+      Changed records:
+        sale[0] = none
+        sale[1] = none
+      Same as one at a time: old, a, r, a.2, a.3, r.2, a.4, a.5, a.6, a.7, a.8, r.5
+
+      """
+    expect run_command("run db large.templates large.sessions") == CommandResult { stdout }
+  })
+}
+
+test "unrepaired counts of many sales each see only their own new sale, and so pass a cap"
+    with scenarios {
+  with_store(sales(sales_from(2)), () => {
+    scripts = """
+      template sell(id, v)
+        write sale[id] = v
+        read n = count sale[*]
+        require n <= 39
+      end
+
+      """
+    write_file("cap.templates", scripts)
+    calls = """
+      a begin sell(50, 7)
+      b begin sell(51, 8)
+      a commit
+      b commit
+      c run sell(52, 9)
+
+      """
+    write_file("cap.sessions", calls)
+    stdout = """
+      Sessions:
+        a  begin sell(50, 7)
+        b  begin sell(51, 8)
+        a  write sale[50] = 7
+        a  read count sale[*] = 39
+        a  requirement met
+        a  committed
+        b  write sale[51] = 8
+        b  read count sale[*] = 39
+        b  requirement met
+        b  committed
+        c  begin sell(52, 9)
+        c  write sale[52] = 9
+        c  read count sale[*] = 41
+        c  rolled back: the requirement on line 4 isn't met
+      Changed records:
+        sale[50] = 7
+        sale[51] = 8
+      No one-at-a-time order fits these reads and writes:
+        a read sale[51] before b overwrote it
+        b read sale[50] before a overwrote it
+
+      """
+    expect run_command("run db cap.templates cap.sessions --unrepaired")
+      == CommandResult { exit_code: 1, stdout }
+  })
+}
