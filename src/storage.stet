@@ -120,25 +120,19 @@ pub fn Storage.save(take self, changes: [Change]) {
     }
   }
 
-  var current = (take @records).into_owned()
-  records.apply_all(edit current, changes)
+  @records.edit_value(current => records.apply_all(edit current, changes))
+  if @is_replaced() { fail Problem.replaced(@folder.name) }
 
-  if is_replaced(@path, @folder, @head, @log_size) { fail Problem.replaced(@folder.name) }
-
-  log = file_details.metadata_in(@folder, @head.log_name())
-  is_shared = log is some(found) and found.links > 1
-  head = if is_shared or @logged_changes + changes.size > 2 * current.size + compaction_slack {
-    empty_log = Head { generation: @head.generation + 1, size: 0, checksum: 0 }
-
-    // A crash or a restore may have left a file of this name, which may be shared too.
-    @folder.remove(empty_log.log_name(), durable: false)
-    create_log(@folder, empty_log.log_name(), @head)
-    append(@folder, empty_log, Entry { changes: records.as_changes(current) })
-  } else {
-    if log is none { create_log(@folder, @head.log_name(), @head) }
-    append(@folder, @head, Entry { changes })
+  reason = @reason_for_new_log(changes.size)
+  (start, entry) = match reason {
+    none | some(:first_save) => (@head, Entry { changes })
+    some(:hard_link) | some(:compaction) => {
+      (@clear_next_log(), Entry { changes: records.as_changes(@records) })
+    }
   }
 
+  if reason is not none { @create_log(start.log_name()) }
+  head = append(@folder, start, entry)
   save_head(@folder, head) catch error { fail Problem.maybe_saved(error) }
 
   // The changes are committed, so a failure here mustn't be reported as theirs. The next save
@@ -148,20 +142,41 @@ pub fn Storage.save(take self, changes: [Change]) {
 
 // Whether the path now leads to another folder, or the head or the log isn't as it was read. The
 // lock doesn't keep out a restore, and one can leave the sizes and times as they were.
-fn is_replaced(path: Path, folder: io.Folder, head: Head, log_size: Int?) -> Bool {
-  named = io.stat(path) else return true
-  opened = folder.stat() else return true
+fn Storage.is_replaced(self) -> Bool {
+  named = io.stat(@path) else return true
+  opened = @folder.stat() else return true
   if not named.is_same_file(opened) { return true }
-  latest = read_head(folder) catch Problem(_) { return true }
-  _ = read_log(folder, head) catch Problem(_) { return true }
-  latest != head or folder.stat(head.log_name())?.size != log_size
+  latest = read_head(@folder) catch Problem(_) { return true }
+  _ = read_log(@folder, @head) catch Problem(_) { return true }
+  latest != @head or @folder.stat(@head.log_name())?.size != @log_size
+}
+
+type NewLogReason =
+  | hard_link   // The log has another name, so adding to it could change another store.
+  | compaction  // The log would be mostly out of date.
+  | first_save  // The head names a log that hasn't been made yet.
+
+// Returns none if the save can add to the current log. `@records` must already have its changes.
+fn Storage.reason_for_new_log(self, change_count: Size) -> NewLogReason? {
+  log = file_details.metadata_in(@folder, @head.log_name())
+  if log is some(found) and found.links > 1 { return :hard_link }
+  if @logged_changes + change_count > 2 * @records.size + compaction_slack { return :compaction }
+  if log is none { :first_save } else { none }
+}
+
+// Frees the next log's name, and returns the head of that log while it's empty. A crash or a
+// restore may have left a file there, which can't be reused since it may be shared.
+fn Storage.clear_next_log(self) -> Head {
+  next = Head { generation: @head.generation + 1, size: 0, checksum: 0 }
+  @folder.remove(next.log_name(), durable: false)
+  next
 }
 
 // From the start, a new log is no more open than the current one, whose permissions it gets. A
 // store that has never been saved to only has a head to go by.
-fn create_log(folder: io.Folder, name: Str, current: Head) {
-  model = if folder.exists(current.log_name()) { current.log_name() } else { "head" }
-  _ = folder.create_new(name, replacing: model)
+fn Storage.create_log(self, name: Str) {
+  model = if @folder.exists(@head.log_name()) { @head.log_name() } else { "head" }
+  _ = @folder.create_new(name, replacing: model)
 }
 
 // Whether adding this entry to that head's log makes just these changes to the records. Either it
