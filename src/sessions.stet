@@ -80,7 +80,7 @@ type Engine {
   templates: [Template],
   calls: [Call],
   store: Store,
-  tallies: TallyCache = TallyCache(),
+  cache: TallyCache = TallyCache(),
   open: Map<Size, Transaction> = Map(),
   trace: List<TraceEntry> = [],
   commits: List<Commit> = [],
@@ -88,7 +88,7 @@ type Engine {
   claim every id, transaction in @open { is_running(transaction, id, @templates, @calls) }
   claim every _, transaction in @open { 0 <= transaction.snapshot <= @store.now }
   claim @commits.size == @store.now
-  claim @tallies.agrees_with(@store)
+  claim @cache.agrees_with(@store)
   claim are_whole_runs(@commits, @templates, @calls) and are_isolated(@commits)
   claim every position, commit in @commits {
     every key: Key {
@@ -189,7 +189,7 @@ fn Engine.step(edit self, id: Size) -> Bool {
   claim result or @has_no_steps_left(id)
 
   edit transaction = @open.get(id) else return false
-  taken = transaction.step(@templates[@calls[id].template], @store, edit @tallies) catch stop {
+  taken = transaction.step(@templates[@calls[id].template], @store, edit @cache) catch stop {
     _ = @open.swap_remove(id)
     note(edit @trace, id, :stopped(stop))
     return false

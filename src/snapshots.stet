@@ -273,6 +273,8 @@ fn Store.is_span_written(self, span: Span, since: Time) -> Bool {
   require @index.shapes.has(span)
   claim result == any key: Key { span.covers(key) and @is_written_since(key, since) }
 
+  // The index is proved to miss no write, but not to list only real ones. So proving that nobody
+  // loses without cause takes a look at the record's history. The first listed write settles it.
   @touches.overlaps(span, since)
     or @index.writes_in(span, since, @now).any(write => @is_record_written(write.key, since))
 }

@@ -36,32 +36,30 @@ pub fn TallyCache.new() -> TallyCache {
   TallyCache { by_snapshot: Map() }
 }
 
-// Reads all of the span's records in the snapshot, and keeps their tally.
-pub fn TallyCache.read_all(
+// Adds the snapshot's tally, from all of the span's records in it, unless they're too few.
+pub fn TallyCache.add_from_records(
   edit self,
   total: Total,
   span: Span,
   snapshot: Time,
-  store: Store,
-) -> Records {
-  proved require @agrees_with(store) and snapshot <= store.now
-  claim @agrees_with(store)
-  claim every key: Key {
-    span.selects(SpecMap.of(result), key, store.value_at(key, snapshot))
+  found: Records,
+) {
+  claim every store: Store {
+    if (old self).agrees_with(store) and snapshot <= store.now and every key: Key {
+      span.selects(SpecMap.of(found), key, store.value_at(key, snapshot))
+    } {
+      @agrees_with(store)
+    }
   }
 
-  found = store.records_in(span, snapshot)
-  if found.size >= fewest_records {
-    edit kept = @by_snapshot.get_or_insert((total, span), SortedMap.new())
-    _ = kept.put(snapshot, Tally.of(total, found))
-  }
-
-  found
+  if found.size < fewest_records { return }
+  edit kept = @by_snapshot.get_or_insert((total, span), SortedMap.new())
+  _ = kept.put(snapshot, Tally.of(total, found))
 }
 
-// Works out the tally from another snapshot's. Returns none if the records have to be read, or if
-// that would be quicker.
-pub fn TallyCache.find(
+// Adds the snapshot's tally, from a nearby snapshot's and the writes between them, and returns it.
+// Returns none, and adds nothing, if the records have to be read or if that would be quicker.
+pub fn TallyCache.add_from_nearby(
   edit self,
   total: Total,
   span: Span,

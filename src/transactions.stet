@@ -316,7 +316,12 @@ fn Transaction.read(edit self, key: Key, store: Store) -> Value {
   value
 }
 
-// Works out a total into the next variable.
+// Works out a total into the next variable, by one of two routes that give the same answer. A tally
+// is quick however large the span is, but it doesn't hold the records. So they have to be read if
+// the span is new or small, or if its tally has lost the answer, as when the least record goes.
+//
+// Either route gives the cache the snapshot's tally, and only then takes in the transaction's own
+// writes, which may never commit.
 fn Transaction.add_up(
   edit self,
   total: Total,
@@ -330,7 +335,10 @@ fn Transaction.add_up(
   value = if @tally(total, span, store, edit cache) is some(tally) and tally.is_settled() {
     tally.value()
   } else {
-    total.of(@records_in(total, span, store, edit cache))
+    var found = store.records_in(span, @snapshot)
+    cache.add_from_records(total, span, @snapshot, found)
+    @apply_own_writes(edit found, span)
+    total.of(found)
   }
 
   @read_spans.push(span)
@@ -338,6 +346,7 @@ fn Transaction.add_up(
   value
 }
 
+// The tally of what the transaction sees, if the cache has one to start from.
 fn Transaction.tally(
   self,
   total: Total,
@@ -351,7 +360,7 @@ fn Transaction.tally(
     tally.total == total and every key: Key { span.selects(tally.found, key, @sees(key, store)) }
   }
 
-  var tally = try cache.find(total, span, @snapshot, store)
+  var tally = try cache.add_from_nearby(total, span, @snapshot, store)
   for key, write in @writes {
     invariant tally.total == total
     invariant every other: Key {
@@ -370,23 +379,19 @@ fn Transaction.tally(
   tally
 }
 
-fn Transaction.records_in(
-  self,
-  total: Total,
-  span: Span,
-  store: Store,
-  edit cache: TallyCache,
-) -> Records {
-  proved require cache.agrees_with(store) and @snapshot <= store.now
-  claim cache.agrees_with(store)
-  claim every key: Key { span.selects(SpecMap.of(result), key, @sees(key, store)) }
+// Turns the span's records in the snapshot into those that the transaction sees.
+fn Transaction.apply_own_writes(self, edit found: Records, span: Span) {
+  claim every key: Key {
+    if span.covers(key) and @put_value(key) is some(value) {
+      span.selects(SpecMap.of(found), key, value)
+    } else {
+      found.get(key) == (old found).get(key)
+    }
+  }
 
-  var found = cache.read_all(total, span, @snapshot, store)
   for key, write in @writes {
     if write is :put(value) and span.fits(key) { records.apply(edit found, Change { key, value }) }
   }
-
-  found
 }
 
 // A key with none in it usually comes from looking up something that doesn't exist.
