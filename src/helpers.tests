@@ -140,11 +140,7 @@ pub fn span_of(parts: Str) -> Span {
   }
 }
 
-pub fn shapes_of(all: [Span]) -> Shapes {
-  var shapes = Shapes()
-  for span in all { shapes.add(span.table_name, span.stars()) }
-  shapes
-}
+pub fn shapes_of(all: [Span]) -> Shapes { Shapes.of(all.map(span => span.shape())) }
 
 // The value that a total gives, or else the message of its fault.
 pub fn in_words(take_total: fn() -> Value fails Fault) -> Text {

@@ -119,14 +119,12 @@ fn Dependencies.add(edit self, earlier: Size, later: Size, reason: Reason, key: 
 
 // For the span of each total, the commits that put a record in it, in order.
 fn writers_by_span(commits: [Commit]) -> Map<Span, List<Size>> {
-  var writers = Map<Span, List<Size>>(), shapes = Shapes()
+  var writers = Map<Span, List<Size>>()
   for commit in commits {
-    for span in commit.transaction.read_spans {
-      writers[span] = []
-      shapes.add(span.table_name, span.stars())
-    }
+    for span in commit.transaction.read_spans { writers[span] = [] }
   }
 
+  shapes = Shapes.of(writers.map((span, _) => span.shape()))
   for position, commit in commits {
     for key, write in commit.transaction.writes {
       if write is :touch { continue }

@@ -141,7 +141,7 @@ pub fn play(
   claim isolation.first_to_commit_wins(result.trace)
   claim isolation.shows_commits(result.trace, result.commits)
 
-  store = Store.new(base, shapes_of(templates))
+  store = Store.new(base, Shapes.of(templates.flat_map(template => template.shapes)))
   var engine = Engine { templates, calls: schedule.calls, store }
   for event in schedule.events {
     engine.make(event.move, event.call)
@@ -153,15 +153,6 @@ pub fn play(
 
   changes = engine.store.changes()
   Outcome { trace: take engine.trace, commits: take engine.commits, changes }
-}
-
-fn shapes_of(templates: [Template]) -> Shapes {
-  var shapes = Shapes()
-  for template in templates {
-    for shape in template.shapes { shapes.add(shape.table_name, shape.stars) }
-  }
-
-  shapes
 }
 
 // A call that has been stopped is no longer open, and its later moves do nothing.

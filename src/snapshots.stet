@@ -70,7 +70,7 @@ pub type Store {
   claim every method { identical(@base, old @base) }
 
 // It can only be asked about spans of these shapes.
-pub fn Store.new(take base: Frozen<Records>, take shapes: Shapes = Shapes()) -> Store {
+pub fn Store.new(take base: Frozen<Records>, take shapes: Shapes = Shapes.of([])) -> Store {
   claim result.now == 0 and identical(result.base, base)
   claim every key: Key { result.value_at(key, 0) == records.value_in(base, key) }
 

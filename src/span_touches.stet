@@ -118,7 +118,7 @@ spec fn shared_key(a: Span, b: Span) -> Key {
   Key { table_name: a.table_name, parts }
 }
 
-fn widened(span: Span, stars: [Bool]) -> Span {
+fn widened(span: Span, stars: Stars) -> Span {
   require stars.size == span.parts.size
   claim is_widened(result, span, stars)
 
@@ -126,7 +126,7 @@ fn widened(span: Span, stars: [Bool]) -> Span {
   Span { table_name: span.table_name, parts }
 }
 
-spec fn is_widened(wider: Span, span: Span, stars: [Bool]) -> Bool {
+spec fn is_widened(wider: Span, span: Span, stars: Stars) -> Bool {
   wider.table_name == span.table_name
     and wider.parts.size == span.parts.size
     and stars.size == span.parts.size
@@ -136,7 +136,7 @@ spec fn is_widened(wider: Span, span: Span, stars: [Bool]) -> Bool {
 }
 
 // Whether this is where a touch of the span is filed for spans with the asker's stars.
-spec fn Crossing.is_of(self, touched: Span, asker: [Bool]) -> Bool {
+spec fn Crossing.is_of(self, touched: Span, asker: Stars) -> Bool {
   touched.has_stars(@stars) and is_widened(@wider, touched, asker)
 }
 

@@ -9,6 +9,10 @@ pub data Span { table_name: Text, parts: List<Part> }
 // Whether each part of a span is a `*`.
 pub type Stars = List<Bool>
 
+// Where a total has its stars. `ledger[who, *]` in a template has the same shape as each span that
+// it can stand for, such as `ledger["ann", *]`.
+pub data Shape { table_name: Text, stars: Stars }
+
 pub Span is Shown {
   fn text(self) -> Text {
     parts = @parts.map(part => if part is :exactly(value) { value.text() } else { "*" })
@@ -38,7 +42,7 @@ pub spec fn Span.selects(self, found: SpecMap<Key, Value>, key: Key, value: Valu
   if @covers(key) and value is not :absent { found.get(key) == value } else { not found.has(key) }
 }
 
-pub spec fn Span.has_stars(self, stars: [Bool]) -> Bool {
+pub spec fn Span.has_stars(self, stars: Stars) -> Bool {
   stars.size == @parts.size and every at, part in @parts { stars[at] == (part is :star) }
 }
 
@@ -48,14 +52,19 @@ pub fn Span.stars(self) -> Stars {
   @parts.map(part => part is :star)
 }
 
-// Where the totals of a run have their stars, for each table. A key lies in just one span of each
-// shape, so all of the spans that matter to it can be looked up, with no search.
+pub fn Span.shape(self) -> Shape { Shape { table_name: @table_name, stars: @stars() } }
+
+// A set of shapes, filed by table. A key lies in just one span of each shape, so all of the spans
+// that matter to it can be looked up, with no search.
 pub type Shapes { by_table: Map<Text, List<Stars>> }
 
-pub fn Shapes.new() -> Shapes { Shapes { by_table: Map() } }
+pub fn Shapes.of(shapes: [Shape]) -> Shapes {
+  var by_table = Map<Text, List<Stars>>()
+  for shape in shapes {
+    by_table.get_or_insert(shape.table_name, []).push_unique(shape.stars)
+  }
 
-pub fn Shapes.add(edit self, table_name: Str, take stars: Stars) {
-  @by_table.get_or_insert(table_name, []).push_unique(stars)
+  Shapes { by_table }
 }
 
 pub fn Shapes.of_table(self, table_name: Str) -> [Stars] {
@@ -83,7 +92,7 @@ pub fn Shapes.around(self, key: Key) -> List<Span> {
   })
 }
 
-fn span_around(key: Key, stars: [Bool]) -> Span {
+fn span_around(key: Key, stars: Stars) -> Span {
   require stars.size == key.parts.size
   claim result.has_stars(stars) and result.covers(key)
 

@@ -8,7 +8,7 @@
 import scan { Scanner }
 import ./expressions { Expression, Scope, Term }
 import ./records { Key, Value }
-import ./spans { Part, Span }
+import ./spans { Part, Shape, Span }
 import ./syntax
 import ./totals { Total }
 
@@ -27,9 +27,7 @@ pub type Action =
   | require(Expression)
   | show(List<Expression>)
 
-// Which parts of a total's key are stars.
-pub data Shape { table_name: Text, stars: List<Bool> }
-
+// Returns none unless it's a total.
 pub fn Action.shape(self) -> Shape? {
   pattern = try @reads()
   if pattern.total is none { return none }
