@@ -1,5 +1,5 @@
 // Finds the keys that fit a span and matter to a snapshot, without looking at any others.
-import ./records { Key }
+import ./records { Key, Records }
 import ./snapshots { Time }
 import ./spans { Shapes, Span }
 
@@ -43,8 +43,16 @@ spec fn Listing.has(self, key: Key, since: Time) -> Bool {
     or any departure in @departures { departure.key == key and departure.time > since }
 }
 
-pub fn KeyIndex.new(take shapes: Shapes) -> KeyIndex {
-  KeyIndex { shapes, listings: Map(), now: 0 }
+// Lists the records that a store begins with. None of them counts as a write.
+pub fn KeyIndex.new(take shapes: Shapes, base: Records) -> KeyIndex {
+  claim result.now == 0
+  claim every key, _ in base {
+    every since: Time { result.lists(key, since) }
+  }
+
+  var index = KeyIndex { shapes, listings: Map(), now: 0 }
+  for key, _ in base { index.note_present(key) }
+  index
 }
 
 // Whether `keys_in` finds the key, in each span that it fits.
@@ -66,9 +74,30 @@ pub spec fn KeyIndex.lists_write(self, key: Key, since: Time, until: Time) -> Bo
   }
 }
 
-// Notes that the key was written or touched at that time, and whether it then had a record. At time
-// 0, it's one that the store began with.
-pub fn KeyIndex.note(edit self, key: Key, time: Time, is_present: Bool) {
+fn KeyIndex.note_present(edit self, key: Key) {
+  claim @now == old @now
+  claim every other: Key {
+    every since: Time {
+      if other == key or (old self).lists(other, since) { @lists(other, since) }
+    }
+  }
+
+  around = @shapes.around(key)
+  for at, span in around {
+    invariant every done in around[..at] {
+      @listings.get(done) is some(listing) and listing.present.has(key)
+    }
+
+    invariant every listed, before in old @listings {
+      @listings.get(listed) is some(listing) and listing.keeps_others(before, key)
+    }
+
+    @listings.get_or_insert(span, Listing {}).present.add(key)
+  }
+}
+
+// Notes that the key was written or touched at that time, and whether it then had a record.
+pub fn KeyIndex.note_write(edit self, key: Key, time: Time, is_present: Bool) {
   require time >= @now
   claim @now == time
   claim every since: Time {
@@ -84,8 +113,7 @@ pub fn KeyIndex.note(edit self, key: Key, time: Time, is_present: Bool) {
   claim every other: Key {
     every since: Time {
       every until: Time {
-        if (old self).lists_write(other, since, until)
-            or (other == key and time > 0 and since < time <= until) {
+        if (old self).lists_write(other, since, until) or (other == key and since < time <= until) {
           @lists_write(other, since, until)
         }
       }
@@ -102,8 +130,7 @@ pub fn KeyIndex.note(edit self, key: Key, time: Time, is_present: Bool) {
     }
 
     invariant every done in around[..at] {
-      @listings.get(done) is some(listing)
-        and (time <= 0 or listing.writes.has(Written { time, key }))
+      @listings.get(done) is some(listing) and listing.writes.has(Written { time, key })
     }
 
     invariant every listed, before in old @listings {
@@ -112,18 +139,18 @@ pub fn KeyIndex.note(edit self, key: Key, time: Time, is_present: Bool) {
         and before.writes.is_prefix_of(listing.writes)
     }
 
-    @listings.get_or_insert(span, Listing {}).note(key, time, is_present)
+    @listings.get_or_insert(span, Listing {}).note_write(key, time, is_present)
   }
 }
 
-fn Listing.note(edit self, key: Key, time: Time, is_present: Bool) {
+fn Listing.note_write(edit self, key: Key, time: Time, is_present: Bool) {
   claim every since: Time {
     if is_present or since < time { @has(key, since) }
   }
 
   claim @keeps_others(old self, key)
 
-  if time > 0 { @writes.push(Written { time, key }) }
+  @writes.push(Written { time, key })
   if is_present {
     @present.add(key)
   } else {

@@ -74,8 +74,7 @@ pub fn Store.new(take base: Frozen<Records>, take shapes: Shapes = Shapes.of([])
   claim result.now == 0 and identical(result.base, base)
   claim every key: Key { result.value_at(key, 0) == records.value_in(base, key) }
 
-  var index = KeyIndex(shapes)
-  for key, _ in base { index.note(key, 0, is_present: true) }
+  index = KeyIndex(shapes, base)
   Store { base, histories: Map(), index, touches: SpanTouches(shapes), now: 0 }
 }
 
@@ -223,7 +222,7 @@ fn Store.write(edit self, key: Key, write: Write) {
 
   if @index.shapes.has_table(key.table_name) {
     value = if write is :put(new) { new } else { @value_at(key, @now) }
-    @index.note(key, @now, is_present: value is not :absent)
+    @index.note_write(key, @now, is_present: value is not :absent)
   }
 
   @histories.get_or_insert(key, History {}).add(@now, write)
