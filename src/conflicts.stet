@@ -4,12 +4,14 @@ part proofs/conflicts, proofs/real_links
 
 import ./expressions { Term }
 import ./records { Key, Value }
-import ./templates { Action, Pattern, Template }
+import ./templates { Action, Pattern, Step, Template }
 import ./transactions { Transaction }
 import ./unification
 
 // A step of a template, by their positions.
 pub data Place { template: Size, step: Size }
+
+pub fn Place.step_in(self, templates: [Template]) -> read Step { templates[@template].steps[@step] }
 
 // What the start of a link and its end do to one record.
 pub table Kind | label: Str {
@@ -70,6 +72,7 @@ pub spec fn are_anchors(terms: [Term], pattern: Pattern, template: Template) -> 
   }
 }
 
+// This doesn't call `Action.pattern`, so that a slip there can't change what's claimed.
 spec fn pattern_of(action: Action) -> Pattern? { action.reads() else action.may_write() }
 
 // Two runs, in which our `read` and their `written` name the same record. `common` says what that
@@ -188,7 +191,7 @@ pub fn anchors(templates: [Template], pattern: Pattern) -> List<Term> {
 // Whether a touch with these anchors could cover a link at a step of its template. It can't if that
 // step's key lacks one of them.
 pub fn may_cover(touch_anchors: [Term], covered: Action) -> Bool {
-  linked = covered.reads() else covered.may_write() else return false
+  linked = covered.pattern() else return false
   touch_anchors.all(term => linked.terms.has(term))
 }
 
@@ -210,8 +213,8 @@ pub fn kind_of_link(templates: [Template], from: Place, to: Place) -> Kind? {
   spec second = templates[to.template].steps[to.step].action
   claim (result is not none) == (can_meet(first, second) and interfere(first, second))
 
-  start = templates[from.template].steps[from.step].action
-  end = templates[to.template].steps[to.step].action
+  start = from.step_in(templates).action
+  end = to.step_in(templates).action
   prove if is_exposed(templates[from.template], from.step, templates[to.template], to.step) {
     may_share(start.reads(), end.may_write())
   }

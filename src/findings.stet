@@ -65,7 +65,7 @@ pub fn spared_touches(repair: Repair, spared: [Text]) -> List<Text> {
 pub fn repaired_source(source: Str, repair: Repair) -> Text {
   var lines = source.split('\n').map(line => "{line}")
   for touch in repair.touches {
-    edit line = lines[line_at(repair.templates, touch.read) - 1]
+    edit line = lines[touch.read.step_in(repair.templates).line - 1]
     (indent, some(rest)) = line.cut_text("read") else panic("a read begins with its keyword")
     cycle = reason_for(repair, touch)
     line_end = if rest.ends_with("\r") { "\r\n" } else { "\n" }
@@ -97,19 +97,14 @@ fn explain(templates: [Template], link: Link) -> Text {
   second = templates[link.to.template].name
   who = if link.from.template == link.to.template { "another {second}" } else { second }
   "{templates[link.from.template].name} {first_verb} {record_at(templates, link.from)}, "
-    + "which {who} {second_verb} (line {line_at(templates, link.to)})"
+    + "which {who} {second_verb} (line {link.to.step_in(templates).line})"
 }
 
 fn record_at(templates: [Template], place: Place) -> Text {
   record = templates[place.template].describe(pattern_at(templates, place))
-  "{record} (line {line_at(templates, place)})"
-}
-
-fn line_at(templates: [Template], place: Place) -> Int {
-  templates[place.template].steps[place.step].line
+  "{record} (line {place.step_in(templates).line})"
 }
 
 fn pattern_at(templates: [Template], place: Place) -> Pattern {
-  action = templates[place.template].steps[place.step].action
-  action.reads() else action.may_write() else panic("a link only joins reads and writes")
+  place.step_in(templates).action.pattern() else panic("a link only joins reads and writes")
 }

@@ -24,7 +24,7 @@ pub fn repair(written: [Template], spared: [Text] = []) -> Repair {
 
   // Nothing changes but that the listed reads become touches.
   claim only_touches(written, result.templates, result.touches)
-  claim every touch in result.touches { action_at(result.templates, touch.read) is :touch(_) }
+  claim every touch in result.touches { is_touch(result.templates, touch.read) }
 
   // No added touch is kept that the others make needless.
   claim every touch in result.touches { is_needed(result.templates, touch.read) }
@@ -44,7 +44,7 @@ pub fn repair(written: [Template], spared: [Text] = []) -> Repair {
   order = in_order_of_trial(candidates, written, found, spared)
   take_back_each(edit repaired, written, order)
   proof earlier_touches_are_no_cheaper(written, found, order, spared)
-  touches = candidates.filter(touch => action_at(repaired, touch.read) is :touch(_))
+  touches = candidates.filter(touch => touch.read.step_in(repaired).action is :touch(_))
   Repair { cycles: found, touches, templates: repaired }
 }
 
@@ -69,7 +69,7 @@ fn touches_for(found: [Cycle]) -> List<Touch> {
 fn touch_all(written: [Template], touches: [Touch]) -> List<Template> {
   proved require every touch in touches { is_read(written, touch.read) }
   claim only_touches(written, result, touches)
-  claim every touch in touches { action_at(result, touch.read) is :touch(_) }
+  claim every touch in touches { is_touch(result, touch.read) }
 
   var touched = copy written
   for touch in touches { set_touched(edit touched, touch.read, true) }
@@ -101,7 +101,7 @@ fn in_order_of_trial(
 }
 
 pub fn is_spared(templates: [Template], read: Place, spared: [Text]) -> Bool {
-  action_at(templates, read).reads() is some(pattern) and spared.has(pattern.table_name)
+  read.step_in(templates).action.reads() is some(pattern) and spared.has(pattern.table_name)
 }
 
 fn take_back_each(edit repaired: List<Template>, written: [Template], order: [Touch]) {
@@ -186,10 +186,6 @@ fn set_touched(edit templates: List<Template>, read: Place, is_touched: Bool) {
 
   // allow(slow-guard): checking the template's shapes costs less than the copy in `take_back`
   action = if is_touched { :touch(pattern) } else { :read(pattern) }
-}
-
-fn action_at(templates: [Template], place: Place) -> read Action {
-  templates[place.template].steps[place.step].action
 }
 
 spec fn Touch.is_justified(self, found: [Cycle]) -> Bool {

@@ -106,7 +106,7 @@ fn would_do(written: [Template], is_allowed: fn(Size, Text) -> Bool) -> Bool {
 
 fn tables_touched(plan: Repair) -> List<Text> {
   plan.touches.map(touch => {
-    :touch(pattern) = action_at(plan.templates, touch.read) else panic("it's a touch")
+    :touch(pattern) = touch.read.step_in(plan.templates).action else panic("it's a touch")
     pattern.table_name
   })
 }

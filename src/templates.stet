@@ -96,6 +96,9 @@ pub fn Pattern.span(self, variables: [Value]) -> Span {
   Span { table_name: @table_name, parts }
 }
 
+// The pattern that it reads, touches or writes.
+pub fn Action.pattern(self) -> read Pattern? { @reads() else @may_write() }
+
 pub fn Action.reads(self) -> read Pattern? {
   match self {
     :read(pattern) | :touch(pattern) => pattern
@@ -117,10 +120,7 @@ pub fn Action.surely_writes(self) -> read Pattern? {
 }
 
 pub fn Template.uses_table(self, table_name: Str) -> Bool {
-  @steps.any(step => {
-    pattern = step.action.reads() else step.action.may_write() else return false
-    pattern.table_name == table_name
-  })
+  @steps.any(step => step.action.pattern() is some(pattern) and pattern.table_name == table_name)
 }
 
 // The pattern as it's written in this template.

@@ -30,9 +30,7 @@ proof fn touches_expose_nothing(
 
 proof fn touching_all_is_safe(written: [Template], touched: [Template], touches: [Touch]) {
   require only_touches(written, touched, touches)
-  require every touch in touches {
-    touch.read.is_in(touched) and action_at(touched, touch.read) is :touch(_)
-  }
+  require every touch in touches { is_touch(touched, touch.read) }
 
   require every read: Place {
     if cycles.starts_two_in_a_row(written, read) { lists(touches, read) }
@@ -70,13 +68,13 @@ proof fn no_other_link_is_new(
 ) {
   require is_set(before, after, read, false) and exposure.is_complete(before)
   require every template in before {
-    action_at(before, read).reads() is some(pattern)
+    read.step_in(before).action.reads() is some(pattern)
       and conflicts.are_anchors(anchors, pattern, template)
   }
 
   require every at in 0..before[read.template].steps.size {
     place = Place { ..read, step: at }
-    not conflicts.may_cover(anchors, action_at(before, place))
+    not conflicts.may_cover(anchors, place.step_in(before).action)
       or exposure.has_links_at(after, place)
   }
 
