@@ -61,6 +61,13 @@ fn parse_file<T: Owned>(file: cli.File, parse: fn(Str) -> T fails scan.ParseErro
   }
 }
 
+// Returns the file's text and its templates, which have to use each of the spared tables.
+fn read_templates(file: cli.File, spared: [Text]) -> (Text, List<Template>) {
+  (source, written) = parse_file(file, text => ("{text}", templates.parse(text)))
+  refuse_unknown_tables(written, spared)
+  (source, written)
+}
+
 fn refuse_unknown_tables(written: [Template], spared: [Text]) {
   unknown = Set.of(spared.filter(name => not written.any(template => template.uses_table(name))))
   if unknown.is_empty() { return }
@@ -70,8 +77,7 @@ fn refuse_unknown_tables(written: [Template], spared: [Text]) {
 }
 
 fn check(file: cli.File, spared: [Text]) -> Report {
-  written = parse_file(file, templates.parse)
-  refuse_unknown_tables(written, spared)
+  (_, written) = read_templates(file, spared)
   plan = repairs.repair(written, spared)
   sections = [
     findings.conflict_graph(written),
@@ -88,8 +94,7 @@ fn check(file: cli.File, spared: [Text]) -> Report {
 }
 
 fn repair(file: cli.File, spared: [Text]) -> Report {
-  (source, written) = parse_file(file, text => ("{text}", templates.parse(text)))
-  refuse_unknown_tables(written, spared)
+  (source, written) = read_templates(file, spared)
   plan = repairs.repair(written, spared)
   warnings = findings.spared_touches(plan, spared)
   Report { text: findings.repaired_source(source, plan), warnings }
@@ -147,8 +152,7 @@ fn compare(store: cli.File, job: Job, options: CompareOptions) -> Report {
 }
 
 fn read_job(templates_file: cli.File, sessions_file: cli.File, spared: [Text]) -> Job {
-  written = parse_file(templates_file, templates.parse)
-  refuse_unknown_tables(written, spared)
+  (_, written) = read_templates(templates_file, spared)
   schedule = parse_file(sessions_file, text => schedules.parse(text, written))
   Job { written, schedule, spared }
 }
