@@ -244,7 +244,7 @@ spec fn cost_of_touching(written: [Template], read: Place, spared: [Text]) -> In
 // Whether the two are the same, except that some of the listed reads may have become touches.
 spec fn only_touches(written: [Template], repaired: [Template], touches: [Touch]) -> Bool {
   repaired.size == written.size and every position, template in written {
-    has_same_shape(template, repaired[position]) and every at, step in template.steps {
+    has_same_outline(template, repaired[position]) and every at, step in template.steps {
       identical(repaired[position].steps[at], step)
         or (is_touch_of(step, repaired[position].steps[at])
           and any touch in touches { touch.read.template == position and touch.read.step == at })
@@ -252,7 +252,8 @@ spec fn only_touches(written: [Template], repaired: [Template], touches: [Touch]
   }
 }
 
-spec fn has_same_shape(before: Template, after: Template) -> Bool {
+// Whether they have as many steps, and are the same in all but what those steps are.
+spec fn has_same_outline(before: Template, after: Template) -> Bool {
   identical(Template { ..before, steps: [] }, Template { ..after, steps: [] })
     and before.steps.size == after.steps.size
 }
