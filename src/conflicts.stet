@@ -131,18 +131,18 @@ fn Meeting.is_covered_by_fixed_key(self, reader: Template, writer: Template) -> 
   claim if result { @has_cover(reader, writer) }
   claim result or @written.total is not none or not @matches_a_write(reader, @written)
   claim result or every other in writer.steps {
-    if other.action.surely_writes() is some(theirs) and theirs.total is none {
+    if other.action.surely_writes_or_touches() is some(theirs) and theirs.total is none {
       not @matches_a_write(reader, theirs)
     }
   }
 
   reader.steps.any(our_step => {
-    ours = our_step.action.surely_writes() else return false
+    ours = our_step.action.surely_writes_or_touches() else return false
 
     // Only a star can be matched with any other variable, and a long template is slow without this.
     if ours.terms.any(term => term is :variable(_) and not @read.terms.has(term)) { return false }
     @must_match(ours, @written) or writer.steps.any(their_step => {
-      their_step.action.surely_writes() is some(theirs) and @must_match(ours, theirs)
+      their_step.action.surely_writes_or_touches() is some(theirs) and @must_match(ours, theirs)
     })
   })
 }
@@ -150,14 +150,14 @@ fn Meeting.is_covered_by_fixed_key(self, reader: Template, writer: Template) -> 
 fn Meeting.is_covered_by_their_total(self, reader: Template, writer: Template) -> Bool {
   claim if result { @has_cover(reader, writer) }
   claim result or every other in writer.steps {
-    if other.action.surely_writes() is some(theirs) and theirs.total is not none {
+    if other.action.surely_writes_or_touches() is some(theirs) and theirs.total is not none {
       not @matches_a_write(reader, theirs)
     }
   }
 
   proof templates.stars_are_listed(reader)
   writer.steps.any(their_step => {
-    theirs = their_step.action.surely_writes() else return false
+    theirs = their_step.action.surely_writes_or_touches() else return false
     if theirs.total is none { return false }
 
     // The same goes for their variables.
@@ -168,7 +168,7 @@ fn Meeting.is_covered_by_their_total(self, reader: Template, writer: Template) -
     }
 
     reader.steps.any(our_step => {
-      our_step.action.surely_writes() is some(ours) and @must_match(ours, theirs)
+      our_step.action.surely_writes_or_touches() is some(ours) and @must_match(ours, theirs)
     })
   })
 }

@@ -37,13 +37,14 @@ pub spec fn first_to_commit_wins(trace: [TraceEntry]) -> Bool {
   earlier = trace[..trace.size - 1]
   first_to_commit_wins(earlier) and match last.happening {
     :committed => every key: Key {
-      not (has_written(earlier, last.call, key) and is_overtaken(earlier, last.call, key))
+      not (has_written_or_touched(earlier, last.call, key)
+        and is_overtaken(earlier, last.call, key))
     }
     :lost(:record(key)) =>
-      has_written(earlier, last.call, key) and is_overtaken(earlier, last.call, key)
+      has_written_or_touched(earlier, last.call, key) and is_overtaken(earlier, last.call, key)
     :lost(:span(span)) => {
       (every key: Key {
-        if span.covers(key) { has_written(earlier, last.call, key) }
+        if span.covers(key) { has_written_or_touched(earlier, last.call, key) }
       }) and any key: Key { span.covers(key) and is_overtaken(earlier, last.call, key) }
     }
     else => true
@@ -79,14 +80,14 @@ pub spec fn own_write(trace: [TraceEntry], call: Int, key: Key) -> Value? {
 }
 
 // Whether the call has written or touched the record.
-pub spec fn has_written(trace: [TraceEntry], call: Int, key: Key) -> Bool {
+pub spec fn has_written_or_touched(trace: [TraceEntry], call: Int, key: Key) -> Bool {
   last = trace.last() else return false
   if last.call == call {
     if last.happening is :began { return false }
-    if last.happening is :did(effect) and effect.writes(key) { return true }
+    if last.happening is :did(effect) and effect.writes_or_touches(key) { return true }
   }
 
-  has_written(trace[..trace.size - 1], call, key)
+  has_written_or_touched(trace[..trace.size - 1], call, key)
 }
 
 // Whether a write or a touch of the record has been committed since the call began.
@@ -94,7 +95,7 @@ pub spec fn is_overtaken(trace: [TraceEntry], call: Int, key: Key) -> Bool {
   last = trace.last() else return false
   earlier = trace[..trace.size - 1]
   if last.call == call and last.happening is :began { return false }
-  (last.happening is :committed and has_written(earlier, last.call, key))
+  (last.happening is :committed and has_written_or_touched(earlier, last.call, key))
     or is_overtaken(earlier, call, key)
 }
 
@@ -130,7 +131,7 @@ pub spec fn commit_count_at_begin(trace: [TraceEntry], call: Int) -> Int {
 pub spec fn describes(trace: [TraceEntry], call: Int, transaction: Transaction) -> Bool {
   transaction.snapshot == commit_count_at_begin(trace, call) and every key: Key {
     transaction.put_value(key) == own_write(trace, call, key)
-      and transaction.has_written(key) == has_written(trace, call, key)
+      and transaction.has_written_or_touched(key) == has_written_or_touched(trace, call, key)
       and transaction.has_read(key) == has_read(trace, call, key)
   }
 }

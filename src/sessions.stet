@@ -38,8 +38,8 @@ pub spec fn are_isolated(commits: [Commit]) -> Bool {
     0 <= commit.transaction.snapshot <= later
       and every earlier in commit.transaction.snapshot..later {
         every key: Key {
-          not (commit.transaction.has_written(key)
-            and commits[earlier].transaction.has_written(key))
+          not (commit.transaction.has_written_or_touched(key)
+            and commits[earlier].transaction.has_written_or_touched(key))
         }
       }
   }
@@ -92,7 +92,7 @@ type Engine {
   claim are_whole_runs(@commits, @templates, @calls) and are_isolated(@commits)
   claim every position, commit in @commits {
     every key: Key {
-      if commit.transaction.has_written(key) { @store.is_written_since(key, position) }
+      if commit.transaction.has_written_or_touched(key) { @store.is_written_since(key, position) }
     }
   }
   claim every key: Key {

@@ -106,13 +106,13 @@ pub fn Action.reads(self) -> read Pattern? {
   }
 }
 
-// The record whose value it may change.
+// The record whose value it may change, which a touch never does.
 pub fn Action.may_write(self) -> read Pattern? {
   if self is :write(pattern, _, _) { pattern } else { none }
 }
 
 // The record that it writes or touches in every run that commits.
-pub fn Action.surely_writes(self) -> read Pattern? {
+pub fn Action.surely_writes_or_touches(self) -> read Pattern? {
   match self {
     :touch(pattern) | :write(pattern, _, none) => pattern
     :write(_, _, some(_)) | :read(_) | :let(_) | :require(_) | :show(_) => none

@@ -41,7 +41,7 @@ spec fn Effect.is_total_of(self, pattern: Pattern, variables: [Value]) -> Bool {
   }
 }
 
-pub spec fn Effect.writes(self, key: Key) -> Bool {
+pub spec fn Effect.writes_or_touches(self, key: Key) -> Bool {
   (self is :wrote(written, _) and written == key)
     or (self is :touched(touched, _) and touched == key)
     or (self is :touched_total(_, span, _) and span.covers(key))
@@ -65,7 +65,7 @@ pub type Transaction {
   pub readonly reads: Set<Key> = Set(),
   // The spans of its totals, touched or not.
   pub readonly read_spans: List<Span> = [],
-  // These are private to the transaction until it commits.
+  // Its puts and its touches, which are private to the transaction until it commits.
   pub readonly writes: Writes = Map(),
   pub readonly touched_spans: List<TouchedSpan> = [],
   pub readonly shown: List<List<Value>> = [],
@@ -77,11 +77,11 @@ pub spec fn Transaction.has_read(self, key: Key) -> Bool {
   @reads.has(key) or any span in @read_spans { span.covers(key) }
 }
 
-// Whether it has written or touched the key.
-pub spec fn Transaction.has_written(self, key: Key) -> Bool {
+pub spec fn Transaction.has_written_or_touched(self, key: Key) -> Bool {
   snapshots.takes_in(@writes, @touched_spans, key)
 }
 
+// Whether a `write` step has given the record a value, or removed it. A touch puts nothing.
 pub spec fn Transaction.puts(self, key: Key) -> Bool { @writes.get(key) is some(:put(_)) }
 
 pub spec fn Transaction.put_value(self, key: Key) -> Value? {
@@ -95,7 +95,8 @@ pub spec fn Transaction.is_after(self, before: Transaction, effect: Effect) -> B
         == (before.has_read(key)
           or effect.adds_up(key)
           or (effect.reads(key) and not before.puts(key)))
-      and @has_written(key) == (before.has_written(key) or effect.writes(key))
+      and @has_written_or_touched(key)
+        == (before.has_written_or_touched(key) or effect.writes_or_touches(key))
       and if effect is :wrote(written, value) and written == key {
         @put_value(key) == value
       } else {
@@ -136,7 +137,7 @@ pub spec fn Transaction.follows(self, template: Template) -> Bool {
     })
     and (every key: Key {
       if @puts(key) {
-        any step in template.steps { @writes_by(step.action, key) }
+        any step in template.steps { @puts_by(step.action, key) }
       }
     })
     and every at in 0..@steps_taken { @has_done(template.steps[at].action) }
@@ -148,7 +149,7 @@ pub spec fn Transaction.reads_by(self, action: Action, key: Key) -> Bool {
     and (pattern.total is not none or not key.parts.has(:absent))
 }
 
-pub spec fn Transaction.writes_by(self, action: Action, key: Key) -> Bool {
+pub spec fn Transaction.puts_by(self, action: Action, key: Key) -> Bool {
   action.may_write() is some(pattern)
     and pattern.total is none
     and pattern.names(key, @variables)
@@ -156,19 +157,22 @@ pub spec fn Transaction.writes_by(self, action: Action, key: Key) -> Bool {
 }
 
 pub spec fn Transaction.has_done(self, action: Action) -> Bool {
-  action.surely_writes() is not some(pattern) or @has_written_all(pattern)
+  action.surely_writes_or_touches() is not some(pattern) or @has_written_or_touched_all(pattern)
 }
 
-pub spec fn Transaction.has_written_all(self, pattern: Pattern) -> Bool {
+pub spec fn Transaction.has_written_or_touched_all(self, pattern: Pattern) -> Bool {
   pattern.is_bound(@variables) and every key: Key {
-    if pattern.names(key, @variables) { @has_written(key) }
+    if pattern.names(key, @variables) { @has_written_or_touched(key) }
   }
 }
 
 pub fn Transaction.begin(store: Store, arguments: [Value]) -> Transaction {
   claim result.snapshot == store.now
   claim result.variables == arguments
-  claim every key: Key { not result.has_read(key) and not result.has_written(key) }
+  claim every key: Key {
+    not result.has_read(key) and not result.has_written_or_touched(key)
+  }
+
   claim every template: Template { result.follows(template) }
 
   Transaction { snapshot: store.now, variables: arguments }
@@ -212,7 +216,7 @@ fn Transaction.perform(edit self, action: Action, store: Store, edit cache: Tall
   claim @snapshot == old @snapshot and @steps_taken == old @steps_taken
   claim (old @variables).is_prefix_of(@variables)
   claim every key: Key {
-    if (old self).has_written(key) { @has_written(key) }
+    if (old self).has_written_or_touched(key) { @has_written_or_touched(key) }
   }
 
   claim if succeeds and result is some(effect) {
@@ -247,7 +251,7 @@ fn Transaction.perform(edit self, action: Action, store: Store, edit cache: Tall
   claim if succeeds {
     every key: Key {
       if @puts(key) or (old self).puts(key) {
-        @writes.get(key) == (old @writes).get(key) or @writes_by(action, key)
+        @writes.get(key) == (old @writes).get(key) or @puts_by(action, key)
       }
     }
   }

@@ -14,16 +14,16 @@ spec fn Meeting.forces_match(self, ours: Pattern, theirs: Pattern) -> Bool {
 
 spec fn Meeting.has_cover(self, reader: Template, writer: Template) -> Bool {
   any mine in reader.steps {
-    mine.action.surely_writes() is some(ours)
+    mine.action.surely_writes_or_touches() is some(ours)
       and (@forces_match(ours, @written) or any other in writer.steps {
-        other.action.surely_writes() is some(theirs) and @forces_match(ours, theirs)
+        other.action.surely_writes_or_touches() is some(theirs) and @forces_match(ours, theirs)
       })
   }
 }
 
 spec fn Meeting.matches_a_write(self, reader: Template, theirs: Pattern) -> Bool {
   any mine in reader.steps {
-    mine.action.surely_writes() is some(ours) and @forces_match(ours, theirs)
+    mine.action.surely_writes_or_touches() is some(ours) and @forces_match(ours, theirs)
   }
 }
 
@@ -45,36 +45,38 @@ pub proof fn missed_write_is_exposed(
   require theirs.follows(writer) and theirs.steps_taken == writer.steps.size
   require ours.has_read(key) and theirs.puts(key)
   require every common: Key {
-    not (ours.has_written(common) and theirs.has_written(common))
+    not (ours.has_written_or_touched(common) and theirs.has_written_or_touched(common))
   }
 
   claim exposes(reader, writer)
 
   if reader.steps.find_where(step => ours.reads_by(step.action, key)) is some(read_at)
-      and writer.steps.find_where(step => theirs.writes_by(step.action, key)) is some(write_at)
+      and writer.steps.find_where(step => theirs.puts_by(step.action, key)) is some(write_at)
       and reader.steps[read_at].action.reads() is some(read)
       and writer.steps[write_at].action.may_write() is some(written) {
     prove unification.allows(read.terms, key.parts) and unification.allows(written.terms, key.parts)
     meeting = Meeting.of(read, written) else return
-    prove theirs.has_written_all(written)
+    prove theirs.has_written_or_touched_all(written)
     prove every mine in reader.steps {
-      if mine.action.surely_writes() is some(pattern) { not meeting.forces_match(pattern, written) }
+      if mine.action.surely_writes_or_touches() is some(pattern) {
+        not meeting.forces_match(pattern, written)
+      }
     } by {
-      if mine.action.surely_writes() is some(pattern) {
+      if mine.action.surely_writes_or_touches() is some(pattern) {
         writes_differ(ours, theirs, key, pattern, written, meeting)
       }
     }
 
     prove every mine in reader.steps {
       every other in writer.steps {
-        if mine.action.surely_writes() is some(pattern)
-            and other.action.surely_writes() is some(their_pattern) {
+        if mine.action.surely_writes_or_touches() is some(pattern)
+            and other.action.surely_writes_or_touches() is some(their_pattern) {
           not meeting.forces_match(pattern, their_pattern)
         }
       }
     } by {
-      if mine.action.surely_writes() is some(pattern)
-          and other.action.surely_writes() is some(their_pattern) {
+      if mine.action.surely_writes_or_touches() is some(pattern)
+          and other.action.surely_writes_or_touches() is some(their_pattern) {
         writes_differ(ours, theirs, key, pattern, their_pattern, meeting)
       }
     }
@@ -95,9 +97,10 @@ proof fn writes_differ(
 ) {
   require meeting.read.names(key, ours.variables) and meeting.written.names(key, theirs.variables)
   require unification.allows(meeting.common, key.parts) and not meeting.common.has(:star)
-  require ours.has_written_all(our_write) and theirs.has_written_all(their_write)
+  require ours.has_written_or_touched_all(our_write)
+    and theirs.has_written_or_touched_all(their_write)
   require every common: Key {
-    not (ours.has_written(common) and theirs.has_written(common))
+    not (ours.has_written_or_touched(common) and theirs.has_written_or_touched(common))
   }
 
   claim not meeting.forces_match(our_write, their_write)
@@ -180,7 +183,7 @@ pub proof fn link_stays_covered(
   // A step that has changed has an anchor which the link doesn't fix, so it matched nothing.
   prove every at, mine in reader.steps {
     every theirs: Pattern {
-      if mine.action.surely_writes() is some(ours)
+      if mine.action.surely_writes_or_touches() is some(ours)
           and writer.lists_stars_of(theirs)
           and meeting.forces_match(ours, theirs) {
         identical(mine, new_reader.steps[at])
@@ -190,7 +193,7 @@ pub proof fn link_stays_covered(
 
   prove every at, other in writer.steps {
     every ours: Pattern {
-      if other.action.surely_writes() is some(theirs)
+      if other.action.surely_writes_or_touches() is some(theirs)
           and reader.lists_stars_of(ours)
           and meeting.forces_match(ours, theirs) {
         identical(other, new_writer.steps[at])

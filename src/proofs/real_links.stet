@@ -16,14 +16,14 @@ pub spec fn can_miss(
     read.names(key, ours) and written.names(key, theirs) and not key.parts.has(:absent)
   })
     and every key: Key {
-      not must_write(reader, ours, key)
-        or not (written.names(key, theirs) or must_write(writer, theirs, key))
+      not must_write_or_touch(reader, ours, key)
+        or not (written.names(key, theirs) or must_write_or_touch(writer, theirs, key))
     }
 }
 
-spec fn must_write(template: Template, variables: [Value], key: Key) -> Bool {
+spec fn must_write_or_touch(template: Template, variables: [Value], key: Key) -> Bool {
   any step in template.steps {
-    step.action.surely_writes() is some(pattern) and pattern.names(key, variables)
+    step.action.surely_writes_or_touches() is some(pattern) and pattern.names(key, variables)
   }
 }
 
@@ -81,19 +81,19 @@ pub proof fn exposed_link_is_real(
   prove not key.parts.has(:absent)
   prove every mine in reader.steps {
     every shared: Key {
-      if mine.action.surely_writes() is some(pattern) and pattern.names(shared, ours) {
-        not written.names(shared, theirs) and not must_write(writer, theirs, shared)
+      if mine.action.surely_writes_or_touches() is some(pattern) and pattern.names(shared, ours) {
+        not written.names(shared, theirs) and not must_write_or_touch(writer, theirs, shared)
       }
     }
   } by {
-    if mine.action.surely_writes() is some(pattern) and pattern.names(shared, ours) {
+    if mine.action.surely_writes_or_touches() is some(pattern) and pattern.names(shared, ours) {
       match_is_forced(meeting, fresh, pattern, written, shared)
       prove every other in writer.steps {
-        if other.action.surely_writes() is some(their_pattern) {
+        if other.action.surely_writes_or_touches() is some(their_pattern) {
           not their_pattern.names(shared, theirs)
         }
       } by {
-        if other.action.surely_writes() is some(their_pattern) {
+        if other.action.surely_writes_or_touches() is some(their_pattern) {
           prove leaves_fresh(their_pattern, fresh)
 
           // If both named it, the link would be covered.
