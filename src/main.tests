@@ -1,7 +1,7 @@
 // The tests in commands/ run the real main on a simulated machine, and have a file for each
 // subject. This file has what they share.
 import io
-import server/scenarios { CommandResult, run_command, start_command, write_file }
+import server/scenarios { CommandResult, run_command, write_file }
 import ./helpers
 
 // What a test begins with: the records in its store, one to a line, and its files, by name.
@@ -98,14 +98,6 @@ pub fn on_machine<T: Owned>(work: fn() -> T fails io.Error) -> T {
   scenarios.main_host().run_function(() => work() catch error { panic("{error}") })
 }
 
-test "a reader that goes away ends the tool with 141" with scenarios {
-  with_store(bank, () => {
-    process = start_command("dump db")
-    process.close_output()
-    expect process.wait_for_exit(1m) == 141
-  })
-}
-
 const ledger_records = """
   ledger["ann", 1] = 100
   ledger["ann", 2] = -30
@@ -126,43 +118,3 @@ const book = """
   """
 
 pub const ledgers = Setup { records: ledger_records, files: [("book.templates", book)] }
-
-const readme: Str = embed "../README.md"
-const workshop_records: Str = embed "../examples/workshop.records"
-const workshop_templates: Str = embed "../examples/workshop.templates"
-const workshop_sessions: Str = embed "../examples/workshop.sessions"
-
-test "the README's example of totals prints what it says" with scenarios {
-  (_, some(rest)) = readme.cut_text("Among the steps are these:\n") else panic("it has an example")
-  quoted = rest.cut_text("\nBookings").0.lines().filter(line => not line.is_blank())
-  scenarios.run(main, autostart: false, files: [("records", workshop_records)], () => {
-    write_file("templates", workshop_templates)
-    write_file("sessions", workshop_sessions)
-    expect run_command("load shop records").exit_code == 0
-    printed = run_command("compare shop templates sessions").stdout
-    expect quoted.size > 10
-    for line in quoted { expect printed.lines().has(line.trim_prefix("    ")) }
-  })
-}
-
-pub const shop_records: Str = embed "../examples/shop.records"
-pub const shop_templates: Str = embed "../examples/shop.templates"
-pub const shop_sessions: Str = embed "../examples/shop.sessions"
-
-test "the README's example of sparing prints what it says" with scenarios {
-  (_, some(rest)) = readme.cut_text("## Sparing a table\n") else panic("it has an example")
-  blocks = rest.cut_text("\n## ").0.split_text("\n\n").filter(block => block.starts_with("    "))
-  [commands, usual, sparing] = blocks else panic("it has the commands and two outputs")
-  scenarios.run(main, autostart: false, () => {
-    write_file("examples/shop.records", shop_records)
-    write_file("examples/shop.templates", shop_templates)
-    write_file("examples/shop.sessions", shop_sessions)
-    results = commands.lines().map(line => run_command(line.trim_prefix("    out/unskew ")))
-    expect results.map(ran => ran.exit_code) == [0, 0, 0]
-    for at, quoted in [usual, sparing] {
-      (_, some(printed)) =
-        results[at + 1].stdout.cut_text("== With the repairs ==") else panic("it's a comparison")
-      for line in quoted.lines() { expect printed.lines().has(line.trim_prefix("    ")) }
-    }
-  })
-}

@@ -1,5 +1,5 @@
 // `load` and `dump`.
-import server/scenarios { CommandResult, run_command, write_file }
+import server/scenarios { CommandResult, run_command, start_command, write_file }
 import ../helpers
 import ../main { accounts, bank, failure, with_store }
 
@@ -62,5 +62,13 @@ test "keys of every kind are loaded from lines with CR LF, and dumped in order" 
 
       """
     expect run_command("dump new") == CommandResult { stdout }
+  })
+}
+
+test "a reader that goes away ends the tool with 141" with scenarios {
+  with_store(bank, () => {
+    process = start_command("dump db")
+    process.close_output()
+    expect process.wait_for_exit(1m) == 141
   })
 }

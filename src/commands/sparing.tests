@@ -1,9 +1,10 @@
 // `--spare`, in each of the commands that take it.
 import server/scenarios { CommandResult, run_command, write_file }
-import ../main {
-  Setup, bank, failure, ledgers, shop_records, shop_sessions, shop_templates, unrepaired_race,
-  with_store,
-}
+import ../main { Setup, bank, failure, ledgers, unrepaired_race, with_store }
+
+const shop_records: Str = embed "../../examples/shop.records"
+const shop_templates: Str = embed "../../examples/shop.templates"
+const shop_sessions: Str = embed "../../examples/shop.sessions"
 
 const shop = Setup {
   records: shop_records + "limit[\"ann\"] = 100\nlimit[\"bob\"] = 100\nledger[\"ann\", 1] = 40\n",
