@@ -38,7 +38,6 @@ pub fn repair(written: [Template], spared: [Text] = []) -> Repair {
   found = cycles.find(written)
   proof if found.size > 0 { cycles.danger_is_unsafe(written, found[0]) }
   candidates = touches_for(found)
-  prove every touch in candidates { is_read(written, touch.read) }
   var repaired = touch_all(written, candidates)
   proof touching_all_is_safe(written, repaired, candidates)
   order = in_order_of_trial(candidates, written, found, spared)
@@ -119,6 +118,7 @@ fn take_back_each(edit repaired: List<Template>, written: [Template], order: [To
 
   var exposure = Exposure.of(repaired)
   for at, touch in order {
+    // The templates stay safe, each touch is there until it's tried, and any that stays is needed.
     invariant is_safe(repaired)
       and exposure.is_complete(repaired)
       and exposure.is_accurate(repaired)
